@@ -1,0 +1,22 @@
+# Notes
+
+## Open questions
+- **Where does water enter?** The spec says "the available inflow". We take an inflow for each
+  junction, so an authority can have several intakes.
+- **Do canals run both ways?** A pump doesn't, and a level canal may, so each link says which it is.
+- **In proportion to what?** We share by the amount requested, so a party that asks for more than it
+  needs gets more. Vetting requests is left to the caller.
+- **Who gets a unit that can't be split?** The largest remainder, and in a tie the earlier request.
+  So one more unit of inflow can cost a request a unit, which goes to another of the same rank.
+- **Which of several bottlenecks is named?** The nearest to the request. If two canals in a row are
+  both full, the second is named, and widening it alone then shows the first.
+
+## Rules that must always hold
+1. No water appears or vanishes: what enters a junction leaves it or is used there, in whole units.
+2. No link carries more than its capacity, no pump runs backward, and no more is drawn than flows in.
+3. Nobody receives more than they requested.
+4. A lower priority never receives water that could have reduced a higher priority's shortage, and
+   no water is left undrawn that could have reduced anyone's.
+5. Requests of one rank get the same fraction of what they asked for, to within a unit, unless the
+   canals can't bring the one that's worse off any more.
+6. Every shortfall names its bottleneck: the full links and used-up inflows that hold it back.

@@ -1,0 +1,1 @@
+// Divides scarce fresh water through a network of canals by priority of use.
