@@ -1,0 +1,84 @@
+// What the caller passes in, and the reasons for refusing it. Every amount is a whole number of one
+// unit that the caller chooses, such as liters per second.
+
+// A place where links meet, and where water can enter the network or be used. Others refer to it
+// by its position in the network's list.
+pub data Junction {
+  // The most that can be drawn here from outside the network, as from a river or a lake.
+  inflow: Int,
+}
+
+pub type Direction = one_way | two_way
+
+// A canal or a pump. A one-way link only carries water from `from` to `to`, and a two-way link has
+// the same capacity in either direction.
+pub data Link { from: Int, to: Int, capacity: Int, direction: Direction = :one_way }
+
+pub data Network { junctions: List<Junction>, links: List<Link> }
+
+// A request for water at a junction. A rank can be any number, and the lowest is served first.
+pub data Request { junction: Int, amount: Int, rank: Int }
+
+// Why the input was refused. Each case holds a position in the list of junctions, links or
+// requests.
+pub type Problem =
+  | negative_inflow(Size)
+  | negative_capacity(Size)
+  | link_to_nowhere(Size)
+  | negative_request(Size)
+  | request_from_nowhere(Size)
+  // With this request, the total of all requests no longer fits in 63 bits.
+  | too_much_requested(Size)
+
+Problem is Shown {
+  fn text(self) -> Text {
+    match self {
+      :negative_inflow(junction) => "junction {junction} has a negative inflow"
+      :negative_capacity(link) => "link {link} has a negative capacity"
+      :link_to_nowhere(link) => "link {link} names a junction that doesn't exist"
+      :negative_request(request) => "request {request} is for a negative amount"
+      :request_from_nowhere(request) => "request {request} names a junction that doesn't exist"
+      :too_much_requested(request) => "request {request} takes the total past {Int.max_value()}"
+    }
+  }
+}
+
+// Returns the most that the link can carry from `to` back to `from`.
+pub fn Link.back_capacity(self) -> Int {
+  match @direction {
+    :one_way => 0
+    :two_way => @capacity
+  }
+}
+
+pub spec fn is_valid_input(network: Network, requests: [Request]) -> Bool {
+  count = network.junctions.size
+  (every junction in network.junctions { junction.inflow >= 0 })
+    and (every link in network.links {
+      link.capacity >= 0 and 0 <= link.from < count and 0 <= link.to < count
+    })
+    and (every request in requests { request.amount >= 0 and 0 <= request.junction < count })
+    and requests.sum(request => request.amount) <= Int.max_value()
+}
+
+// Fails with the first problem among the junctions, then the links, and then the requests.
+pub fn validate(network: Network, requests: [Request]) fails Problem {
+  claim succeeds == is_valid_input(network, requests)
+
+  count = network.junctions.size
+  for at, junction in network.junctions {
+    if junction.inflow < 0 { fail :negative_inflow(at) }
+  }
+
+  for at, link in network.links {
+    if link.capacity < 0 { fail :negative_capacity(at) }
+    if not (0 <= link.from < count and 0 <= link.to < count) { fail :link_to_nowhere(at) }
+  }
+
+  var total = 0
+  for at, request in requests {
+    if request.amount < 0 { fail :negative_request(at) }
+    if not 0 <= request.junction < count { fail :request_from_nowhere(at) }
+    total = total.checked_add(request.amount) else fail :too_much_requested(at)
+  }
+}
