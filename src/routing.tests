@@ -1,0 +1,59 @@
+import random
+import ./helpers { canal, capacity_into, is_in, pump, random_links, unlimited }
+
+test "only the water that's lacking is moved" {
+  expect route([pump(0, 1, 9), pump(1, 2, 9)], [8, -2, -3], 1) == :routed([5, 3])
+}
+
+test "a canal runs backward, and a pump doesn't" {
+  expect route([canal(0, 1, 9)], [-4, 4], 1) == :routed([-4])
+  expect route([pump(0, 1, 9)], [-4, 4], 1) == :blocked([true, false])
+}
+
+test "water is taken back from a junction that can get it elsewhere" {
+  links = [pump(0, 2, 1), pump(0, 3, 1), pump(1, 2, 1)]
+  expect route(links, [1, 1, -1, -1], 1) == :routed([0, 1, 1])
+}
+
+test "the largest capacity can be cut into the most parts" {
+  most = i128(unlimited) * unlimited
+  expect route([canal(0, 1, unlimited)], [most, -most], unlimited) == :routed([most])
+}
+
+// Returns what a set of junctions has to spare when every link into it is full.
+fn best_balance(links: [Link], balances: [i128], parts: Int, set: Int) -> i128 {
+  var total = i128(capacity_into(links, set)) * parts
+  for junction, balance in balances {
+    if is_in(set, junction) { total += balance }
+  }
+
+  total
+}
+
+test "it finds flows, or else the set that's worst off" (seed: u64) {
+  var rng = random.new(seed)
+  count = rng.between(1, 7)
+  parts = rng.between(1, 3)
+  links = random_links(edit rng, count, 16, 5)
+  balances = List.filled_by(count, _ => i128(rng.between(-6, 9)))
+
+  match route(links, balances, parts) {
+    :routed(flows) => {
+      var left = copy balances
+      for at, link in links {
+        expect -link.back_capacity() * parts <= flows[at] <= link.capacity * parts
+        left[link.from] -= flows[at]
+        left[link.to] += flows[at]
+      }
+
+      for junction, balance in balances { expect 0 <= left[junction] <= max(balance, 0) }
+    }
+    :blocked(is_short) => {
+      // A subset has a lower number, so the first of the worst sets is the smallest.
+      outcomes = List.filled_by(1 << count, set => best_balance(links, balances, parts, set))
+      worst = outcomes.find_min_by(outcome => outcome) else panic("there's always the empty set")
+      expect outcomes[worst] < 0
+      expect is_short == List.filled_by(count, junction => is_in(worst, junction))
+    }
+  }
+}
