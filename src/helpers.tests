@@ -47,3 +47,23 @@ pub fn leads_into(link: Link, set: Int) -> Bool {
 pub fn capacity_into(links: [Link], set: Int) -> Int {
   links.filter(link => leads_into(link, set)).sum(link => link.capacity)
 }
+
+pub data Case { network: Network, requests: List<Request> }
+
+// Returns a small network, with few enough ranks and amounts that ties are common.
+pub fn random_case(edit rng: random.Rng) -> Case {
+  count = rng.between(1, 6)
+  most = rng.between(2, 30)
+  ranks = rng.between(1, 4)
+
+  var inflows = List<Int>(), requests = List<Request>()
+  for _ in 0..count {
+    inflows.push(if rng.chance(0.5) { rng.between(0, 2 * most) } else { 0 })
+  }
+
+  for _ in 0..rng.between(0, 9) {
+    requests.push(ask(rng.below(count), rng.between(0, most), rng.below(ranks)))
+  }
+
+  Case { network: network_of(inflows, random_links(edit rng, count, 12, most)), requests }
+}

@@ -1,4 +1,6 @@
-import ./helpers { ask, canal, network_of, pump, unlimited }
+import random
+import ./helpers { ask, canal, network_of, pump, random_case, unlimited }
+import ./model
 
 // Returns the deliveries when every request is at one junction.
 fn from_pool(inflow: Int, requests: [Request]) -> List<Int> {
@@ -57,3 +59,11 @@ test "the largest amounts are shared exactly" {
 }
 
 expect divide(network_of([], []), []) == Division { deliveries: [], flows: [] }
+
+test "every delivery is the one that the plain model gives" (seed: u64) {
+  var rng = random.new(seed)
+  for _ in 0..20 {
+    case = random_case(edit rng)
+    expect divide(case.network, case.requests).deliveries == model.deliveries(case)
+  }
+}

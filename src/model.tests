@@ -1,0 +1,97 @@
+// A slow, plain version of the sharing rules. It routes nothing: deliveries are possible exactly
+// when no set of junctions uses more than its inflows and the links into it can bring.
+import ./helpers { Case, capacity_into, is_in }
+
+data Fraction { over: Int, under: Int }
+
+fn fraction(over: Int, under: Int) -> Fraction {
+  common = over.gcd(under)
+  Fraction { over: over / common, under: under / common }
+}
+
+fn Fraction.is_below(self, other: Fraction) -> Bool { @over * other.under < other.over * @under }
+
+fn most_water_in(case: Case, set: Int) -> Int {
+  var water = capacity_into(case.network.links, set)
+  for at, junction in case.network.junctions {
+    if is_in(set, at) { water += junction.inflow }
+  }
+
+  water
+}
+
+fn is_possible(case: Case, deliveries: [Int]) -> Bool {
+  for set in 0..(1 << case.network.junctions.size) {
+    var used = 0
+    for at, request in case.requests {
+      if is_in(set, request.junction) { used += deliveries[at] }
+    }
+
+    if used > most_water_in(case, set) { return false }
+  }
+
+  true
+}
+
+// Returns the most that a set's unsettled requests of this rank could all get, as a fraction of
+// what they asked for, or none if it has no such requests.
+fn ceiling(case: Case, settled: [Fraction?], rank: Int, set: Int) -> Fraction? {
+  var left = fraction(most_water_in(case, set), 1), wanted = 0
+  for at, request in case.requests {
+    if not is_in(set, request.junction) { continue }
+    if settled[at] is some(got) {
+      left = fraction(
+        left.over * got.under - request.amount * got.over * left.under,
+        left.under * got.under,
+      )
+    } else if request.rank == rank {
+      wanted += request.amount
+    }
+  }
+
+  if wanted == 0 { none } else { fraction(left.over, left.under * wanted) }
+}
+
+// Raises each rank's requests together, and stops those in a set when it can take no more.
+fn exact_fractions(case: Case) -> List<Fraction> {
+  everywhere = (1 << case.network.junctions.size) - 1
+  var settled: List<Fraction?> = case.requests.map(_ => none)
+  for rank in case.requests.map(request => request.rank).sorted() {
+    var lowest = fraction(1, 1), tightest = everywhere
+    for set in 0..=everywhere {
+      if ceiling(case, settled, rank, set) is some(most) and most.is_below(lowest) {
+        (lowest, tightest) = (most, set)
+      }
+    }
+
+    // A rank gets a turn for each of its requests, and each turn settles at least one.
+    for at, request in case.requests {
+      if request.rank == rank and is_in(tightest, request.junction) and settled[at] is none {
+        settled[at] = lowest
+      }
+    }
+  }
+
+  settled.map(got => got else panic("every request is settled"))
+}
+
+// Rounds each exact share down, and then back up if that's possible: first for the highest rank,
+// then for whoever gets the smallest fraction, then by remainder, and then in the order given.
+pub fn deliveries(case: Case) -> List<Int> {
+  fractions = exact_fractions(case)
+  shares = List.filled_by(fractions.size, at => case.requests[at].amount * fractions[at].over)
+  remainders = List.filled_by(shares.size, at => shares[at] % fractions[at].under)
+
+  var queue = List.filled_by(shares.size, at => at).filter(at => remainders[at] > 0)
+  queue.sort_by(at => -remainders[at])
+  queue.sort_with((a, b) => fractions[a].is_below(fractions[b]))
+  queue.sort_by(at => case.requests[at].rank)
+
+  var rounded = List.filled_by(shares.size, at => shares[at] / fractions[at].under)
+  for at in queue {
+    rounded[at] += 1
+    if not is_possible(case, rounded) { rounded[at] -= 1 }
+  }
+
+  rounded
+}
