@@ -1,0 +1,41 @@
+import random
+import ./helpers { canal, pump, random_links }
+
+fn without_circles(junction_count: Size, links: [Link], take flows: List<Int>) -> List<Int> {
+  remove(junction_count, links, edit flows)
+  flows
+}
+
+test "two pumps don't work against each other" {
+  expect without_circles(2, [pump(0, 1, 9), pump(1, 0, 9)], [7, 3]) == [4, 0]
+}
+
+test "a circle may run backward through a canal" {
+  links = [pump(0, 1, 9), pump(1, 2, 9), canal(0, 2, 9)]
+  expect without_circles(3, links, [5, 5, -2]) == [3, 3, 0]
+  expect without_circles(3, links, [5, 5, 2]) == [5, 5, 2]
+}
+
+test "a canal from a junction to itself is a circle, whichever way it runs" {
+  expect without_circles(1, [canal(0, 0, 9)], [each(3, -3)]) == [0]
+}
+
+test "no circle is left, no flow grows, and no junction gains or loses" (seed: u64) {
+  var rng = random.new(seed)
+  count = rng.between(1, 8)
+  links = random_links(edit rng, count, 24, 9)
+  before = links.map(link => rng.between(-link.back_capacity(), link.capacity))
+  after = without_circles(count, links, before)
+
+  var gains = List.filled(count, 0), streams = List<(Int, Int)>()
+  for at, link in links {
+    expect min(before[at], 0) <= after[at] <= max(before[at], 0)
+    gains[link.from] -= after[at] - before[at]
+    gains[link.to] += after[at] - before[at]
+    if after[at] > 0 { streams.push((link.from, link.to)) }
+    if after[at] < 0 { streams.push((link.to, link.from)) }
+  }
+
+  expect gains.all(gain => gain == 0)
+  expect graph.dependency_order(List.filled_by(count, at => at), streams) is :sorted(_)
+}
