@@ -1,4 +1,5 @@
 // Divides scarce fresh water through a network of canals by priority of use.
+import ./src/bottlenecks { Bottleneck, Shortfall }
 import ./src/circles
 import ./src/network { Network, Problem, Request, validate }
 import ./src/sharing
@@ -10,6 +11,10 @@ pub data Plan {
   flows: List<Int>,
   // How much of each junction's inflow is drawn.
   intakes: List<Int>,
+  // One for each request that gets less than it asked for, in the requests' order.
+  shortfalls: List<Shortfall>,
+  // What the shortfalls refer to. No two are the same.
+  bottlenecks: List<Bottleneck>,
 }
 
 // Serves each rank in turn with all the water that can reach it, and shares a rank's shortage in
@@ -19,7 +24,14 @@ export fn allocate(network: Network, requests: [Request]) -> Plan fails Problem 
   var division = sharing.divide(network, requests)
   circles.remove(network.junctions.size, network.links, edit division.flows)
   intakes = intakes_for(network, requests, division)
-  Plan { deliveries: division.deliveries, flows: division.flows, intakes }
+  (shortfalls, limits) = bottlenecks.explain(network, requests, division.deliveries, division.flows)
+  Plan {
+    deliveries: division.deliveries,
+    flows: division.flows,
+    intakes,
+    shortfalls,
+    bottlenecks: limits,
+  }
 }
 
 // Says what's wrong with the input, in English.

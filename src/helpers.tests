@@ -67,3 +67,23 @@ pub fn random_case(edit rng: random.Rng) -> Case {
 
   Case { network: network_of(inflows, random_links(edit rng, count, 12, most)), requests }
 }
+
+pub fn positions(count: Size) -> List<Int> { List.filled_by(count, at => at) }
+
+pub fn most_water_in(case: Case, set: Int) -> Int {
+  var water = capacity_into(case.network.links, set)
+  for at, junction in case.network.junctions {
+    if is_in(set, at) { water += junction.inflow }
+  }
+
+  water
+}
+
+pub fn used_in(case: Case, deliveries: [Int], set: Int) -> Int {
+  var used = 0
+  for at, request in case.requests {
+    if is_in(set, request.junction) { used += deliveries[at] }
+  }
+
+  used
+}

@@ -1,6 +1,6 @@
 // A slow, plain version of the sharing rules. It routes nothing: deliveries are possible exactly
 // when no set of junctions uses more than its inflows and the links into it can bring.
-import ./helpers { Case, capacity_into, is_in }
+import ./helpers { Case, is_in, most_water_in, positions, used_in }
 
 data Fraction { over: Int, under: Int }
 
@@ -11,26 +11,9 @@ fn fraction(over: Int, under: Int) -> Fraction {
 
 fn Fraction.is_below(self, other: Fraction) -> Bool { @over * other.under < other.over * @under }
 
-fn most_water_in(case: Case, set: Int) -> Int {
-  var water = capacity_into(case.network.links, set)
-  for at, junction in case.network.junctions {
-    if is_in(set, at) { water += junction.inflow }
-  }
-
-  water
-}
-
 fn is_possible(case: Case, deliveries: [Int]) -> Bool {
-  for set in 0..(1 << case.network.junctions.size) {
-    var used = 0
-    for at, request in case.requests {
-      if is_in(set, request.junction) { used += deliveries[at] }
-    }
-
-    if used > most_water_in(case, set) { return false }
-  }
-
-  true
+  positions(1 << case.network.junctions.size)
+    .all(set => used_in(case, deliveries, set) <= most_water_in(case, set))
 }
 
 // Returns the most that a set's unsettled requests of this rank could all get, as a fraction of
@@ -82,7 +65,7 @@ pub fn deliveries(case: Case) -> List<Int> {
   shares = List.filled_by(fractions.size, at => case.requests[at].amount * fractions[at].over)
   remainders = List.filled_by(shares.size, at => shares[at] % fractions[at].under)
 
-  var queue = List.filled_by(shares.size, at => at).filter(at => remainders[at] > 0)
+  var queue = positions(shares.size).filter(at => remainders[at] > 0)
   queue.sort_by(at => -remainders[at])
   queue.sort_with((a, b) => fractions[a].is_below(fractions[b]))
   queue.sort_by(at => case.requests[at].rank)

@@ -1,5 +1,6 @@
 // What the caller passes in, and the reasons for refusing it. Every amount is a whole number of one
 // unit that the caller chooses, such as liters per second.
+import graph
 
 // A place where links meet, and where water can enter the network or be used. Others refer to it
 // by its position in the network's list.
@@ -49,6 +50,18 @@ pub fn Link.back_capacity(self) -> Int {
     :one_way => 0
     :two_way => @capacity
   }
+}
+
+// Returns a graph with an edge from each junction to each neighbor that it could send more water,
+// whether by a link with room to spare, or by taking less from that neighbor.
+pub fn Network.open_ways(self, flows: [Int]) -> graph.Graph {
+  var ways = List<(Int, Int)>()
+  for at, link in @links {
+    if flows[at] < link.capacity { ways.push((link.from, link.to)) }
+    if flows[at] > -link.back_capacity() { ways.push((link.to, link.from)) }
+  }
+
+  graph.Graph.from_edges(@junctions.size, ways) else panic("over 2^30 junctions or ways")
 }
 
 pub spec fn is_valid_input(network: Network, requests: [Request]) -> Bool {

@@ -35,6 +35,13 @@ static void test_a_shortage(void) {
   CHECK_LIST(result.ok.deliveries, 60, 10, 30);
   CHECK_LIST(result.ok.flows, 10, -60);
   CHECK_LIST(result.ok.intakes, 100, 0, 0);
+
+  CHECK(result.ok.shortfalls.size == 3 && result.ok.bottlenecks.size == 2);
+  watershares_Shortfall behind_pump = result.ok.shortfalls.data[1];
+  CHECK(behind_pump.request == 1 && behind_pump.missing == 15);
+  const watershares_Bottleneck *pump = &result.ok.bottlenecks.data[behind_pump.bottleneck];
+  CHECK(pump->cause == watershares_Cause_full_links && pump->inflows.size == 0);
+  CHECK_LIST(pump->links, 0);
   watershares_drop_Plan(&result.ok);
 }
 
