@@ -1,26 +1,29 @@
 // Divides scarce fresh water through a network of canals by priority of use.
-import ./src/bottlenecks { Bottleneck, Shortfall }
+import ./src/audit
+import ./src/bottlenecks
 import ./src/circles
-import ./src/network { Network, Problem, Request, validate }
+import ./src/network { Network, Problem, Request, is_valid_input, validate }
+import ./src/plan { Plan, conserves_water, keeps_limits }
 import ./src/sharing
-
-pub data Plan {
-  // What each request gets.
-  deliveries: List<Int>,
-  // What each link carries. It's negative where a two-way link runs from `to` back to `from`.
-  flows: List<Int>,
-  // How much of each junction's inflow is drawn.
-  intakes: List<Int>,
-  // One for each request that gets less than it asked for, in the requests' order.
-  shortfalls: List<Shortfall>,
-  // What the shortfalls refer to. No two are the same.
-  bottlenecks: List<Bottleneck>,
-}
 
 // Serves each rank in turn with all the water that can reach it, and shares a rank's shortage in
 // proportion to its requests, as far as the links allow. It keeps nothing between calls.
 export fn allocate(network: Network, requests: [Request]) -> Plan fails Problem {
+  claim succeeds == is_valid_input(network, requests)
+  claim if succeeds { keeps_limits(network, requests, result) }
+  claim if succeeds { conserves_water(network, requests, result) }
+
   validate(network, requests)
+  plan = draw_up(network, requests)
+  if not audit.is_within_limits(network, requests, plan) { panic("the plan breaks a limit") }
+  if not audit.is_balanced(network, requests, plan) { panic("the plan gains or loses water") }
+  plan
+}
+
+// Says what's wrong with the input, in English.
+export fn describe(problem: Problem) -> Text { "{problem}" }
+
+fn draw_up(network: Network, requests: [Request]) -> Plan {
   var division = sharing.divide(network, requests)
   circles.remove(network.junctions.size, network.links, edit division.flows)
   intakes = intakes_for(network, requests, division)
@@ -33,9 +36,6 @@ export fn allocate(network: Network, requests: [Request]) -> Plan fails Problem 
     bottlenecks: limits,
   }
 }
-
-// Says what's wrong with the input, in English.
-export fn describe(problem: Problem) -> Text { "{problem}" }
 
 fn intakes_for(network: Network, requests: [Request], division: sharing.Division) -> List<Int> {
   var intakes = List.filled(network.junctions.size, 0)

@@ -1,0 +1,29 @@
+import ./helpers { ask, canal, network_of, pump }
+
+const polder = network_of([10, 0, 0], [pump(0, 1, 6), canal(2, 0, 5)])
+const asked: List<Request> = [ask(1, 7, 1), ask(2, 7, 2), ask(0, 1, 3)]
+
+fn plan_of(deliveries: [Int], flows: [Int], intakes: [Int]) -> Plan {
+  Plan { deliveries, flows, intakes, shortfalls: [], bottlenecks: [] }
+}
+
+test "a good plan passes" {
+  good = plan_of([6, 4, 0], [6, -4], [10, 0, 0])
+  expect is_within_limits(polder, asked, good) and is_balanced(polder, asked, good)
+}
+
+test "a plan that breaks a limit is caught" {
+  bad = each(
+    plan_of([0, 0, 2], [0, 0], [2, 0, 0]),
+    plan_of([7, 0, 0], [7, 0], [7, 0, 0]),
+    plan_of([0, 6, 0], [0, -6], [6, 0, 0]),
+    plan_of([0, 0, 0], [-1, 0], [0, 0, 0]),
+    plan_of([6, 5, 0], [6, -5], [11, 0, 0]),
+    plan_of([0, 0], [0, 0], [0, 0, 0]),
+  )
+  expect not is_within_limits(polder, asked, bad)
+}
+
+test "water that appears or vanishes is caught" {
+  expect not is_balanced(polder, asked, plan_of([6, each(3, 5), 0], [6, -4], [10, 0, 0]))
+}

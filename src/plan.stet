@@ -1,0 +1,45 @@
+// What the caller gets back, and the rules that it keeps.
+import ./bottlenecks { Bottleneck, Shortfall }
+import ./network { Network, Request }
+
+pub data Plan {
+  // What each request gets.
+  deliveries: List<Int>,
+  // What each link carries. It's negative where a two-way link runs from `to` back to `from`.
+  flows: List<Int>,
+  // How much of each junction's inflow is drawn.
+  intakes: List<Int>,
+  // One for each request that gets less than it asked for, in the requests' order.
+  shortfalls: List<Shortfall>,
+  // What the shortfalls refer to. No two are the same.
+  bottlenecks: List<Bottleneck>,
+}
+
+// Nobody receives more than they requested, no link exceeds its capacity or runs backward unless
+// it's two-way, and no more is drawn than flows in.
+pub spec fn keeps_limits(network: Network, requests: [Request], plan: Plan) -> Bool {
+  plan.deliveries.size == requests.size
+    and plan.flows.size == network.links.size
+    and plan.intakes.size == network.junctions.size
+    and (every at, request in requests { 0 <= plan.deliveries[at] <= request.amount })
+    and (every at, link in network.links {
+      -link.capacity <= plan.flows[at] <= link.capacity
+        and (plan.flows[at] >= 0 or link.direction is :two_way)
+    })
+    and (every at, junction in network.junctions { 0 <= plan.intakes[at] <= junction.inflow })
+}
+
+// The water that enters each junction equals the water that leaves or is used there.
+pub spec fn conserves_water(network: Network, requests: [Request], plan: Plan) -> Bool {
+  every junction, intake in plan.intakes {
+    intake + total_at(junction, network.links.map(link => link.to), plan.flows)
+      == total_at(junction, network.links.map(link => link.from), plan.flows)
+        + total_at(junction, requests.map(request => request.junction), plan.deliveries)
+  }
+}
+
+// Adds up the amounts whose place is this junction.
+pub spec fn total_at(junction: Int, places: [Int], amounts: [Int]) -> Int {
+  range_list(0, places.size)
+    .sum(at => if places[at] == junction { amounts.get(at) else 0 } else { 0 })
+}
