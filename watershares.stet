@@ -3,7 +3,7 @@ import ./src/audit
 import ./src/bottlenecks
 import ./src/circles
 import ./src/network { Network, Problem, Request, is_valid_input, validate }
-import ./src/plan { Plan, conserves_water, keeps_limits }
+import ./src/plan { Plan, conserves_water, keeps_limits, respects_ranks }
 import ./src/sharing
 
 // Serves each rank in turn with all the water that can reach it, and shares a rank's shortage in
@@ -12,11 +12,13 @@ export fn allocate(network: Network, requests: [Request]) -> Plan fails Problem 
   claim succeeds == is_valid_input(network, requests)
   claim if succeeds { keeps_limits(network, requests, result) }
   claim if succeeds { conserves_water(network, requests, result) }
+  claim if succeeds { respects_ranks(network, requests, result) }
 
   validate(network, requests)
   plan = draw_up(network, requests)
   if not audit.is_within_limits(network, requests, plan) { panic("the plan breaks a limit") }
   if not audit.is_balanced(network, requests, plan) { panic("the plan gains or loses water") }
+  if not audit.is_by_rank(network, requests, plan) { panic("the plan passes over a higher rank") }
   plan
 }
 

@@ -1,7 +1,9 @@
 // Checks a finished plan. The search that made it isn't proved, but a plan that passes these checks
 // is proved to keep the rules.
-import ./network { Network, Request }
-import ./plan { Plan, conserves_water, keeps_limits, total_at }
+part proofs/ranks
+
+import ./network { Network, Request, is_valid_input }
+import ./plan { Plan, conserves_water, keeps_limits, respects_ranks, served_down_to, total_at }
 
 pub fn is_within_limits(network: Network, requests: [Request], plan: Plan) -> Bool {
   claim result == keeps_limits(network, requests, plan)
@@ -56,4 +58,64 @@ fn totals(junction_count: Size, places: [Int], amounts: [Int]) -> List<i128> {
   }
 
   sums
+}
+
+// Whether no water could be moved, or drawn, to reduce a higher rank's shortage.
+pub fn is_by_rank(network: Network, requests: [Request], plan: Plan) -> Bool {
+  proved require is_valid_input(network, requests)
+  proved require keeps_limits(network, requests, plan), conserves_water(network, requests, plan)
+  claim if result { respects_ranks(network, requests, plan) }
+
+  needs = needs_within_reach(network, requests, plan)
+  if not needs_hold(network, requests, plan, needs) { return false }
+  proof needs_settle_ranks(network, requests, plan, needs)
+  true
+}
+
+// Returns, for each junction, the highest rank that falls short anywhere it could send more water.
+// Nothing relies on this being right, since `needs_hold` checks it.
+fn needs_within_reach(network: Network, requests: [Request], plan: Plan) -> List<Int?> {
+  var unmet = List<Request>()
+  for at, request in requests {
+    if plan.deliveries[at] < request.amount { unmet.push(request) }
+  }
+
+  unmet.sort_by_int(request => request.rank)
+
+  // allow(slow-guard): it's one pass over the goals, which the search makes anyway.
+  goals = network.open_ways(plan.flows).first_goal(unmet.map(request => request.junction))
+  goals.map(goal => goal.map(at => unmet[at].rank))
+}
+
+// Whether the first need is at least as urgent as the second.
+fn covers(need: Int?, other: Int?) -> Bool {
+  rank = other else return true
+  need is some(own) and own <= rank
+}
+
+// Checks that each shortage is felt wherever water could come from to relieve it, and that in those
+// places no inflow is left undrawn, and no lower rank is served.
+fn needs_hold(network: Network, requests: [Request], plan: Plan, needs: [Int?]) -> Bool {
+  claim if result { are_sound_needs(network, requests, plan, needs) }
+
+  if needs.size != network.junctions.size { return false }
+  for at, link in network.links {
+    flow = plan.flows[at]
+    if flow < link.capacity and not covers(needs[link.from], needs[link.to]) { return false }
+    if flow > -link.back_capacity() and not covers(needs[link.to], needs[link.from]) {
+      return false
+    }
+  }
+
+  for at, junction in network.junctions {
+    if needs[at] is not none and plan.intakes[at] < junction.inflow { return false }
+  }
+
+  for at, request in requests {
+    need = needs[request.junction]
+    if plan.deliveries[at] < request.amount and not covers(need, request.rank) { return false }
+    if plan.deliveries[at] > 0 and not covers(request.rank, need) { return false }
+  }
+
+  true
 }

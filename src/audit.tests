@@ -10,6 +10,7 @@ fn plan_of(deliveries: [Int], flows: [Int], intakes: [Int]) -> Plan {
 test "a good plan passes" {
   good = plan_of([6, 4, 0], [6, -4], [10, 0, 0])
   expect is_within_limits(polder, asked, good) and is_balanced(polder, asked, good)
+  expect is_by_rank(polder, asked, good)
 }
 
 test "a plan that breaks a limit is caught" {
@@ -26,4 +27,13 @@ test "a plan that breaks a limit is caught" {
 
 test "water that appears or vanishes is caught" {
   expect not is_balanced(polder, asked, plan_of([6, each(3, 5), 0], [6, -4], [10, 0, 0]))
+}
+
+test "water that goes to a lower rank, or stays undrawn, is caught" {
+  bad = each(
+    plan_of([5, 5, 0], [5, -5], [10, 0, 0]),
+    plan_of([6, 3, 1], [6, -3], [10, 0, 0]),
+    plan_of([6, 3, 0], [6, -3], [9, 0, 0]),
+  )
+  expect not is_by_rank(polder, asked, bad)
 }

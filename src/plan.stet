@@ -43,3 +43,19 @@ pub spec fn total_at(junction: Int, places: [Int], amounts: [Int]) -> Int {
   range_list(0, places.size)
     .sum(at => if places[at] == junction { amounts.get(at) else 0 } else { 0 })
 }
+
+// Returns all that's delivered to the requests of this rank and the higher ones.
+pub spec fn served_down_to(rank: Int, requests: [Request], plan: Plan) -> Int {
+  range_list(0, requests.size)
+    .sum(at => if requests[at].rank <= rank { plan.deliveries.get(at) else 0 } else { 0 })
+}
+
+// No other plan that keeps the rules above could bring the ranks down to any one more water, even
+// by leaving all the lower ranks dry.
+pub spec fn respects_ranks(network: Network, requests: [Request], plan: Plan) -> Bool {
+  every rival: Plan, rank: Int {
+    if keeps_limits(network, requests, rival) and conserves_water(network, requests, rival) {
+      served_down_to(rank, requests, rival) <= served_down_to(rank, requests, plan)
+    }
+  }
+}
