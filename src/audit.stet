@@ -51,7 +51,6 @@ fn totals(junction_count: Size, places: [Int], amounts: [Int]) -> List<i128> {
 
   var sums = List.filled(junction_count, i128(0))
   for at, place in places {
-    invariant sums.size == junction_count
     invariant every junction, total in sums { total == total_at(junction, places[..at], amounts) }
 
     sums[place] += amounts[at]

@@ -66,10 +66,6 @@ proof fn total_by_junction(needs: [Int?], rank: Int, places: [Int], amounts: [In
       == total_at(junction, earlier, amounts) + if junction == place { amount } else { 0 }
   }
 
-  prove dry_total(needs, rank, places, amounts)
-    == dry_total(needs, rank, earlier, amounts)
-      + if is_dry(needs, rank, place) { amount } else { 0 }
-
   if 0 <= place < needs.size {
     sum_differs_at(
       range_list(0, needs.size),
