@@ -1,0 +1,100 @@
+// Plans large networks of several shapes, and prints how long each took. The library checks every
+// plan's balance, limits and priorities itself, and aborts if one is wrong.
+//
+// Usage: large JUNCTIONS
+#include "check.h"
+#include <time.h>
+
+typedef enum { CHAIN, TREE, GRID } Shape;
+
+typedef struct {
+  const char *name;
+  Shape shape;
+  int inflow_every;  // One junction in this many has an inflow. With 0, only the first has.
+  int ranks;         // With 0, nearly every request has a rank to itself.
+  int64_t widest;    // The largest capacity. Requests go up to 1,000.
+} Scenario;
+
+static const Scenario scenarios[] = {
+    {"one long canal", CHAIN, 0, 4, 1000000000},
+    {"one long canal with many intakes", CHAIN, 10, 4, 20000},
+    {"branching canals", TREE, 0, 4, 1000000},
+    {"branching canals with many intakes", TREE, 10, 4, 20000},
+    {"branching ditches, a rank for each", TREE, 10, 0, 100},
+    {"a grid", GRID, 0, 4, 1000000000},
+    {"a grid with many intakes", GRID, 10, 4, 3000},
+    {"a grid with many intakes, a rank for each", GRID, 10, 0, 3000},
+    {"a wide grid with an intake everywhere", GRID, 1, 4, 1000000},
+};
+
+// Returns the same numbers on every machine.
+static int64_t below(int64_t limit) {
+  static uint64_t state = 1;
+  state = state * 6364136223846793005u + 1442695040888963407u;
+  return (int64_t)(state >> 33) % limit;
+}
+
+static watershares_Link random_link(int64_t from, int64_t to, int64_t widest) {
+  watershares_Direction direction =
+      below(2) ? watershares_Direction_two_way : watershares_Direction_one_way;
+  return (watershares_Link){
+      .from = from, .to = to, .capacity = 1 + below(widest), .direction = direction};
+}
+
+static size_t lay_links(const Scenario *scenario, int64_t count, watershares_Link *links) {
+  int64_t width = 1;
+  while (width * width < count) width++;
+
+  size_t size = 0;
+  for (int64_t to = 1; to < count; to++) {
+    if (scenario->shape != GRID || to % width != 0) {
+      int64_t from = scenario->shape == TREE ? below(to) : to - 1;
+      links[size++] = random_link(from, to, scenario->widest);
+    }
+
+    if (scenario->shape == GRID && to >= width) {
+      links[size++] = random_link(to - width, to, scenario->widest);
+    }
+  }
+
+  return size;
+}
+
+static void run(const Scenario *scenario, int64_t count) {
+  watershares_Junction *junctions = calloc(count, sizeof *junctions);
+  watershares_Link *links = calloc(2 * count, sizeof *links);
+  watershares_Request *requests = calloc(count, sizeof *requests);
+  CHECK(junctions && links && requests);
+
+  // The inflows come to about 60% of what's requested.
+  int64_t spacing = scenario->inflow_every ? scenario->inflow_every : count;
+  for (int64_t at = 0; at < count; at++) {
+    if (at % spacing == 0) junctions[at].inflow = spacing * (200 + below(200));
+    requests[at].junction = at;
+    requests[at].amount = 1 + below(1000);
+    requests[at].rank = below(scenario->ranks ? scenario->ranks : 1000000000);
+  }
+
+  watershares_Network network = {
+      .junctions = {.data = junctions, .size = count},
+      .links = {.data = links, .size = lay_links(scenario, count, links)},
+  };
+
+  clock_t start = clock();
+  watershares_PlanOrProblem result =
+      watershares_allocate(&network, (watershares_RequestSlice){requests, count});
+  double seconds = (double)(clock() - start) / CLOCKS_PER_SEC;
+  CHECK(result.kind == watershares_PlanOrProblem_ok);
+  CHECK(result.ok.shortfalls.size > 0);
+  printf("%7.3f s %7zu bottlenecks  %s\n", seconds, result.ok.bottlenecks.size, scenario->name);
+
+  watershares_drop_Plan(&result.ok);
+  free(junctions);
+  free(links);
+  free(requests);
+}
+
+int main(int argc, char **argv) {
+  CHECK(argc == 2 && atoll(argv[1]) >= 100);
+  for (size_t i = 0; i < COUNT(scenarios); i++) run(&scenarios[i], atoll(argv[1]));
+}
