@@ -62,16 +62,24 @@ fn Router.run_round(edit self) -> Bool {
   Search { order, distances: measured } =
     @search(@junctions_where(balance => balance > 0), :downstream)
 
+  if not order.any(junction => @balances[junction] < 0) { return false }
+
+  // Going from the farthest junction to the nearest lets wants merge on their way upstream.
+  for junction in reverse order {
+    if @balances[junction] < 0 {
+      @pull_into(junction, measured, _ => {})
+    }
+  }
+
+  // Those that still lack water met a full link or a spent supply, and look for a way round it.
   var distances = measured, queue = Deque<Int>()
   for junction in reverse order {
     if @balances[junction] < 0 { queue.push_back(junction) }
   }
 
-  if queue.is_empty() { return false }
-
   var work_left = sweeps_per_round * (@balances.size + 2 * @links.size)
   while work_left > 0 and queue.pop_front() is some(junction) {
-    @pull_into(junction, distances, edit queue)
+    @pull_into(junction, distances, neighbor => queue.push_back(neighbor))
     work_left -= 1 + @neighbors.successors(junction).size
     if @balances[junction] < 0 {
       // All the links from nearer junctions are full, so any supply is further off than it seemed.
@@ -83,14 +91,14 @@ fn Router.run_round(edit self) -> Bool {
   true
 }
 
-// Pulls what the junction lacks from its nearer neighbors, and queues those that now lack water.
-fn Router.pull_into(edit self, junction: Int, distances: [Int], edit queue: Deque<Int>) {
+// Pulls what the junction lacks from its nearer neighbors, and reports those that now lack water.
+fn Router.pull_into(edit self, junction: Int, distances: [Int], on_lacking: fn(Int)) {
   for at, neighbor in @neighbors.successors(junction) {
     if distances[neighbor] == unreached or distances[neighbor] >= distances[junction] { continue }
 
     link = @neighbors.out_edges(junction)[at]
     amount = min(-@balances[junction], @room_toward(junction, link))
-    if 0 <= @balances[neighbor] < amount { queue.push_back(neighbor) }
+    if 0 <= @balances[neighbor] < amount { on_lacking(neighbor) }
     @flows[link] += if @links[link].to == junction { amount } else { -amount }
     @balances[neighbor] -= amount
     @balances[junction] += amount

@@ -12,4 +12,4 @@ compile tests
 dist/tests
 
 compile large
-dist/large 10000
+dist/large 100000
