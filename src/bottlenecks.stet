@@ -58,6 +58,10 @@ type Zone {
   entrances: List<Entrance> = [],
   // The other zones that could send water straight here.
   feeders: List<Int> = [],
+  // Whether it has no inflow, and all its links with other zones are open and empty.
+  is_idle: Bool = true,
+  // A zone upstream that's known to have the same bottleneck.
+  same_as: Int? = none,
   bottleneck: Size? = none,
 }
 
@@ -77,7 +81,11 @@ fn Survey.of(network: Network, flows: [Int]) -> Survey {
 
   var zones = List.filled(components.count, Zone {})
   for at, junction in network.junctions {
-    if junction.inflow > 0 { zones[zone_of[at]].inflows.push(at) }
+    if junction.inflow > 0 {
+      zones[zone_of[at]].inflows.push(at)
+      zones[zone_of[at]].is_idle = false
+    }
+
     for receiver in ways.successors(at) {
       if zone_of[receiver] != zone_of[at] { zones[zone_of[receiver]].feeders.push(zone_of[at]) }
     }
@@ -86,17 +94,38 @@ fn Survey.of(network: Network, flows: [Int]) -> Survey {
   for at, link in network.links {
     (from, to) = (zone_of[link.from], zone_of[link.to])
     if from == to { continue }
+    if flows[at] != 0 or link.capacity == 0 {
+      zones[from].is_idle = false
+      zones[to].is_idle = false
+    }
+
     zones[to].entrances.push(Entrance { link: at, from_zone: from })
     if link.direction is :two_way {
       zones[from].entrances.push(Entrance { link: at, from_zone: to })
     }
   }
 
+  match_idle_zones(edit zones)
   Survey { zone_of, zones }
 }
 
+// An idle zone adds no limit to those of its feeders, so if they share a bottleneck, it does too.
+// Without this, each junction along a dry canal would search all the way back up it.
+fn match_idle_zones(edit zones: [Zone]) {
+  // A zone's feeders have higher numbers, so they come first.
+  for at in reverse 0..zones.size {
+    if not zones[at].is_idle { continue }
+
+    origins = zones[at].feeders.map(feeder => zones[feeder].same_as else feeder)
+    if origins.first() is some(origin) and origins.all(other => other == origin) {
+      zones[at].same_as = origin
+    }
+  }
+}
+
 fn Survey.bottleneck_at(edit self, junction: Int) -> Size {
-  zone = @zone_of[junction]
+  own_zone = Int(@zone_of[junction])
+  zone = @zones[own_zone].same_as else own_zone
   if @zones[zone].bottleneck is some(known) { return known }
 
   number = @numbers.get_or_insert(@limits_of(zone), @numbers.size)

@@ -39,6 +39,12 @@ test "of two full canals in a row, the nearer is named" {
   expect limit_at(2, network_of([500, 0, 0], [pump(0, 1, 10), pump(1, 2, 10)])).links == [1]
 }
 
+test "a closed pump isn't named for the dry junction that it would drain" {
+  network = network_of([10, 0], [pump(0, 1, 50), pump(1, 0, 0)])
+  (shortfalls, limits) = explained(network, [ask(0, 10), ask(1, 5, 2)])
+  expect limits[shortfalls[0].bottleneck].links.is_empty()
+}
+
 test "requests with the same bottleneck share it, and one that's met has none" {
   network = network_of([10, 0, 0], [pump(0, 1, 50), pump(0, 2, 50)])
   (shortfalls, limits) = explained(network, [ask(0, 4), ask(1, 9, 2), ask(2, 5, 3)])

@@ -6,25 +6,27 @@
 #include <time.h>
 
 typedef enum { CHAIN, TREE, GRID } Shape;
+typedef enum { FOUR_RANKS, A_RANK_EACH, UPSTREAM_FIRST } Ranking;
 
 typedef struct {
   const char *name;
   Shape shape;
   int inflow_every;  // One junction in this many has an inflow. With 0, only the first has.
-  int ranks;         // With 0, nearly every request has a rank to itself.
+  Ranking ranking;
   int64_t widest;    // The largest capacity. Requests go up to 1,000.
 } Scenario;
 
 static const Scenario scenarios[] = {
-    {"one long canal", CHAIN, 0, 4, 1000000000},
-    {"one long canal with many intakes", CHAIN, 10, 4, 20000},
-    {"branching canals", TREE, 0, 4, 1000000},
-    {"branching canals with many intakes", TREE, 10, 4, 20000},
-    {"branching ditches, a rank for each", TREE, 10, 0, 100},
-    {"a grid", GRID, 0, 4, 1000000000},
-    {"a grid with many intakes", GRID, 10, 4, 3000},
-    {"a grid with many intakes, a rank for each", GRID, 10, 0, 3000},
-    {"a wide grid with an intake everywhere", GRID, 1, 4, 1000000},
+    {"one long canal", CHAIN, 0, FOUR_RANKS, 1000000000},
+    {"one long canal that runs dry", CHAIN, 0, UPSTREAM_FIRST, 1000000000},
+    {"one long canal with many intakes", CHAIN, 10, FOUR_RANKS, 20000},
+    {"branching canals", TREE, 0, FOUR_RANKS, 1000000},
+    {"branching canals with many intakes", TREE, 10, FOUR_RANKS, 20000},
+    {"branching ditches, a rank for each", TREE, 10, A_RANK_EACH, 100},
+    {"a grid", GRID, 0, FOUR_RANKS, 1000000000},
+    {"a grid with many intakes", GRID, 10, FOUR_RANKS, 3000},
+    {"a grid with many intakes, a rank for each", GRID, 10, A_RANK_EACH, 3000},
+    {"a wide grid with an intake everywhere", GRID, 1, FOUR_RANKS, 1000000},
 };
 
 // Returns the same numbers on every machine.
@@ -72,7 +74,9 @@ static void run(const Scenario *scenario, int64_t count) {
     if (at % spacing == 0) junctions[at].inflow = spacing * (200 + below(200));
     requests[at].junction = at;
     requests[at].amount = 1 + below(1000);
-    requests[at].rank = below(scenario->ranks ? scenario->ranks : 1000000000);
+    requests[at].rank = scenario->ranking == UPSTREAM_FIRST ? at
+                        : scenario->ranking == FOUR_RANKS   ? below(4)
+                                                            : below(1000000000);
   }
 
   watershares_Network network = {
