@@ -5,11 +5,20 @@ set -eu
 stet build --lib c watershares.stet -o dist/c
 
 compile() {
-  cc -O2 -Wall -Wextra -Werror -iquote dist/c "hosts/c/$1.c" dist/c/libwatershares.a -pthread -o "dist/$1"
+  cc -O2 -Wall -Wextra -Werror -iquote dist/c "hosts/c/$1.c" \
+    dist/c/libwatershares.a -pthread -o "dist/$1"
 }
 
 compile tests
 dist/tests
+
+compile planner
+dist/planner > dist/planner.txt
+diff hosts/c/planner.expected dist/planner.txt
+
+status=0
+message=$(dist/planner -1 2>&1) || status=$?
+[ "$status: $message" = "1: Can't plan: junction 0 has a negative inflow" ]
 
 compile large
 dist/large 100000

@@ -54,7 +54,7 @@ static void test_empty_lists_may_be_null(void) {
 }
 
 static void test_a_refusal(void) {
-  const watershares_Request requests[] = {{.junction = 0, .amount = 1}, {.junction = 3, .amount = 1}};
+  const watershares_Request requests[] = {{.junction = 0}, {.junction = 3}};
   watershares_PlanOrProblem result =
       watershares_allocate(&network, (watershares_RequestSlice){requests, COUNT(requests)});
   CHECK(result.kind == watershares_PlanOrProblem_failed);
