@@ -16,16 +16,16 @@ pub data Shortfall {
 }
 
 // Which of a bottleneck's lists have anything in them. With `no_source` neither has, since no link
-// leads to the request from any junction with an inflow.
+// leads to the request from any source.
 pub type Cause = full_links | low_inflow | links_and_inflow | no_source
 
-// Unless one of these is raised, a request can only get more at the cost of its own rank or a
-// higher one.
+// Short of a new link or source, or of raising one of these, a request can only get more at the
+// cost of its own rank or a higher one.
 pub data Bottleneck {
   cause: Cause,
   // The links that are full, in ascending order.
   links: List<Int>,
-  // The junctions whose inflow is used up, in ascending order.
+  // The sources whose inflow is used up or has run dry, in ascending order.
   inflows: List<Int>,
 }
 
@@ -58,7 +58,7 @@ type Zone {
   entrances: List<Entrance> = [],
   // The other zones that could send water straight here.
   feeders: List<Int> = [],
-  // Whether it has no inflow, and all its links with other zones are open and empty.
+  // Whether it has no source, and all its links with other zones are open and empty.
   is_idle: Bool = true,
   // A zone upstream that's known to have the same bottleneck.
   same_as: Int? = none,
@@ -81,7 +81,7 @@ fn Survey.of(network: Network, flows: [Int]) -> Survey {
 
   var zones = List.filled(components.count, Zone {})
   for at, junction in network.junctions {
-    if junction.inflow > 0 {
+    if junction.inflow > 0 or junction.is_source {
       zones[zone_of[at]].inflows.push(at)
       zones[zone_of[at]].is_idle = false
     }

@@ -25,6 +25,12 @@ test "a low inflow is named" {
     == Bottleneck { cause: :low_inflow, links: [], inflows: [0] }
 }
 
+test "a source that has run dry is named" {
+  var network = network_of([0, 0, 5], [pump(0, 1, 50), pump(2, 1, 50)])
+  network.junctions[0].is_source = true
+  expect limit_at(1, network) == Bottleneck { cause: :low_inflow, links: [], inflows: [0, 2] }
+}
+
 test "a pump that's out of service is named, along with the inflow that remains" {
   expect limit_at(1, network_of([500, 5], [pump(0, 1, 0)]))
     == Bottleneck { cause: :links_and_inflow, links: [0], inflows: [1] }
@@ -81,8 +87,10 @@ test "a bottleneck bounds the smallest area around the request that uses all it 
       limit = limits[shortfall.bottleneck]
       expect limit.links
         == positions(network.links.size).filter(at => leads_into(network.links[at], area))
-      expect limit.inflows == positions(network.junctions.size)
-        .filter(at => is_in(area, at) and network.junctions[at].inflow > 0)
+      expect limit.inflows == positions(network.junctions.size).filter(
+        at => is_in(area, at)
+          and (network.junctions[at].inflow > 0 or network.junctions[at].is_source)
+      )
 
       // None of the water that's named goes to a lower rank.
       for at, other in requests {

@@ -65,7 +65,9 @@ pub fn random_case(edit rng: random.Rng) -> Case {
     requests.push(ask(rng.below(count), rng.between(0, most), rng.below(ranks)))
   }
 
-  Case { network: network_of(inflows, random_links(edit rng, count, 12, most)), requests }
+  var network = network_of(inflows, random_links(edit rng, count, 12, most))
+  for edit junction in network.junctions { junction.is_source = rng.chance(0.2) }
+  Case { network, requests }
 }
 
 pub fn positions(count: Size) -> List<Int> { List.filled_by(count, at => at) }

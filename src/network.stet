@@ -7,6 +7,9 @@ import graph
 pub data Junction {
   // The most that can be drawn here from outside the network, as from a river or a lake.
   inflow: Int,
+  // Set this for a river or a lake, so that a bottleneck names it even when it has run dry. A
+  // junction with an inflow above 0 is a source whatever this says.
+  is_source: Bool = false,
 }
 
 pub type Direction = one_way | two_way

@@ -15,6 +15,7 @@ dist/tests
 compile planner
 dist/planner > dist/planner.txt
 diff hosts/c/planner.expected dist/planner.txt
+dist/planner 0 | grep -q "the river has no more to give"
 
 status=0
 message=$(dist/planner -1 2>&1) || status=$?

@@ -19,8 +19,8 @@ static const char *request_names[] = {"peat dikes", "nature reserve", "waterwork
                                       "orchards",   "dairy farms",    "bulb fields"};
 
 static watershares_Junction junctions[JUNCTIONS] = {
-    [RIVER] = {.inflow = 5000},
-    [LAKE] = {.inflow = 600},
+    [RIVER] = {.inflow = 5000, .is_source = true},
+    [LAKE] = {.inflow = 600, .is_source = true},
 };
 
 static watershares_Link links[LINKS] = {
