@@ -20,3 +20,12 @@
 5. Requests of one rank get the same fraction of what they asked for, to within a unit, unless the
    canals can't bring the one that's worse off any more.
 6. Every shortfall names its bottleneck: the full links and used-up inflows that hold it back.
+
+## Other rules
+- Each delivery is its exact share, rounded down or up. An odd unit that a canal can't carry goes to
+  the next in line. So a request whose exact share is under one unit may get nothing.
+- Links have no costs. Where several routes or sources would do, the plan uses any of them, but the
+  same input always gives the same plan, and no water runs in a circle.
+- A link with a capacity of 0 is closed, and a bottleneck names it as full.
+- Parallel links, a link from a junction to itself, and a request for 0 are all accepted.
+- Of several problems in the input, the first is reported: junctions, then links, then requests.

@@ -1,3 +1,75 @@
 # Drought Water Shares
-A library, called from C, that divides scarce fresh water through a network of canals by priority
-of use. SPEC.md has the brief, and NOTES.md the rules.
+A library, called from C, that divides scarce fresh water through a network of canals. You pass in
+the inflows, the capacities of canals and pumps, and ranked requests. It serves each rank in turn,
+shares a rank's shortage in proportion to what was asked for as far as the canals allow, and returns
+the deliveries, the flows and the bottleneck behind each shortfall.
+
+## Build it, and try the demo
+    stet release watershares.stet --lib c -o dist/c
+    cc -O2 -iquote dist/c hosts/c/planner.c dist/c/libwatershares.a -o dist/planner
+    dist/planner        # a dry day
+    dist/planner 1500   # a drier one, with 1,500 liters a second in the river
+
+## Call it
+```c
+#include "watershares.h"
+#include <inttypes.h>
+#include <stdio.h>
+
+int main(void) {
+  watershares_Junction junctions[] = {{.inflow = 100, .is_source = true}, {.inflow = 0}};
+  watershares_Link links[] = {{.from = 0, .to = 1, .capacity = 30}};
+  watershares_Request requests[] = {
+      {.junction = 1, .amount = 40, .rank = 1},  // a dike, behind the pump
+      {.junction = 0, .amount = 50, .rank = 2},  // a farm
+  };
+
+  watershares_Network network = {.junctions = {.data = junctions, .size = 2},
+                                 .links = {.data = links, .size = 1}};
+  watershares_PlanOrProblem result =
+      watershares_allocate(&network, (watershares_RequestSlice){requests, 2});
+  if (result.kind != watershares_PlanOrProblem_ok) return 1;  // watershares_describe says why
+
+  // Prints "The dike gets 30, because link 0 is full."
+  watershares_Plan *plan = &result.ok;
+  watershares_Bottleneck *limit = &plan->bottlenecks.data[plan->shortfalls.data[0].bottleneck];
+  printf("The dike gets %" PRId64 ", because link %" PRId64 " is full.\n",
+         plan->deliveries.data[0], limit->links.data[0]);
+  watershares_drop_Plan(plan);
+}
+```
+The header, dist/c/watershares.h, explains every field.
+- Amounts are whole numbers of a unit that you choose. Use `INT64_MAX` for an inflow or a capacity
+  that has no limit. All the requests together have to fit in an `int64_t`.
+- Junctions, links and requests are known by their positions. The lowest rank number is served first.
+- A link is one-way, unless its `direction` is `watershares_Direction_two_way`.
+- A bottleneck lists the full links and used-up sources nearest to the request. It can't get more
+  unless one of them is raised, or its own rank or a higher one gives some up. Raising one isn't
+  always enough, since another limit may lie behind it, or a needier request may take the water.
+- The library keeps no state, so threads can call it at once.
+
+On one core, networks of ten shapes with as many requests as junctions took up to 0.1 s at 10,000
+junctions, 3 s at 100,000, and 80 s and 600 MB at a million (hosts/c/large.c). An unlucky one can
+take much longer, as when thousands of different bottlenecks each list thousands of sources.
+
+## What's proved, and what isn't
+**Checked on every call, by checks that are proved.** Any plan that you get back keeps these rules:
+- The water entering each junction equals the water leaving or used there.
+- No link exceeds its capacity, no one-way link runs backward, and no more is drawn than flows in.
+- Nobody receives more than they requested, or less than nothing.
+- For each rank, no other plan could bring it and the higher ranks more water in all, even by
+  leaving every lower rank dry.
+
+The search that makes the plan isn't proved. If it made one that failed a check, the call would
+abort. It also aborts if memory runs out or a `direction` is neither of its two values, and may if
+there are over 2^29 links or junctions. To survive that, make the call inside `watershares_TRY`.
+
+**Proved.** A call that returns gives a problem in place of a plan exactly when an amount is
+negative, a junction doesn't exist, or the requests' total is too large.
+
+**Only tested:**
+- That every valid input gets a plan, and which problem is reported for an invalid one.
+- Proportional shares and their rounding, against a slow model on small networks, and by pairs of
+  requests on larger ones.
+- The shortfalls and bottlenecks, against a search of every set of junctions on small networks.
+- That no water runs in a circle.
