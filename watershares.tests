@@ -1,5 +1,10 @@
+import graph
 import random
-import ./src/helpers { Case, ask, canal, network_of, pump, random_links, unlimited }
+import ./src/bottlenecks { Bottleneck, Shortfall }
+import ./src/helpers {
+  Case, ask, canal, network_of, positions, pump, random_case, random_links, unlimited,
+}
+import ./src/model
 
 test "only the water that's delivered is drawn" {
   plan =
@@ -11,8 +16,32 @@ test "invalid input is refused" {
   expect allocate(network_of([1], []), [ask(1, 1)]) fails :request_from_nowhere(0)
 }
 
-// Returns a network that's too large for the plain model. Its amounts may be of any size, and some
-// of its inflows and links have no limit.
+test "a shortfall of one unit is listed, with its bottleneck" {
+  plan = allocate(network_of([9, 0], [pump(0, 1, 4)]), [ask(0, 2), ask(1, 5)])
+  expect plan.shortfalls == [Shortfall { request: 1, missing: 1, bottleneck: 0 }]
+  expect plan.bottlenecks == [Bottleneck { cause: :full_links, links: [0], inflows: [] }]
+}
+
+test "a dry junction names every source upstream, when some of its links lead from the same one" {
+  // Junction 4 can be fed by way of 1, 2 and 3, and any one of those has a source of its own.
+  odd = each(1..=3)
+  var links = [1, 2, 3].map(from => pump(from, 4, 9))
+  for to in 1..=3 {
+    links.push(pump(if to == odd { 5 } else { 0 }, to, 9))
+  }
+
+  plan = allocate(network_of([3, 0, 0, 0, 0, 3], links), [ask(0, 3), ask(5, 3), ask(4, 1, 2)])
+  expect plan.bottlenecks == [Bottleneck { cause: :low_inflow, links: [], inflows: [0, 5] }]
+}
+
+test "the plan's deliveries are those of the plain model" (seed: u64) {
+  var rng = random.new(seed)
+  case = random_case(edit rng)
+  expect allocate(case.network, case.requests).deliveries == model.deliveries(case)
+}
+
+// Returns a network that's too large for the model's deliveries. Its amounts may be of any size,
+// and some of its inflows and links have no limit.
 fn larger_case(edit rng: random.Rng) -> Case {
   count = rng.between(1, 60)
   request_count = rng.between(1, 80)
@@ -36,6 +65,93 @@ fn larger_case(edit rng: random.Rng) -> Case {
   }
 
   Case { network: network_of(inflows, links), requests }
+}
+
+// Returns a network whose links mostly run downhill, from a few sources that soon run out. Much of
+// it stays dry, which is where bottlenecks are passed on from one junction to the next.
+fn dry_delta(edit rng: random.Rng) -> Case {
+  count = rng.between(8, 40)
+  var network = network_of(List.filled(count, 0), []), requests = List<Request>()
+  for at in 0..count {
+    requests.push(ask(at, rng.between(0, 9), at / 3))
+    if at < 3 or rng.chance(0.05) {
+      network.junctions[at].inflow = rng.between(0, 12)
+      network.junctions[at].is_source = rng.chance(0.5)
+      continue
+    }
+
+    for _ in 0..rng.between(1, 4) {
+      network.links.push(pump(rng.between(max(at - 8, 0), at - 1), at, rng.between(1, 9)))
+    }
+  }
+
+  network.links.extend(random_links(edit rng, count, 4, 3))
+  rng.shuffle(edit network.links)
+  rng.shuffle(edit requests)
+  Case { network, requests }
+}
+
+// Returns a network with so many narrow canals that routing often leaves water running in a circle.
+fn crowded_mesh(edit rng: random.Rng) -> Case {
+  count = rng.between(10, 30)
+  var network = network_of(List.filled_by(count, _ => rng.between(0, 9)), [])
+  for _ in 0..3 * count {
+    network.links.push(canal(rng.below(count), rng.below(count), rng.between(1, 4)))
+  }
+
+  Case { network, requests: List.filled_by(count, at => ask(at, rng.between(0, 9))) }
+}
+
+fn case_of_each_kind(seed: u64) -> List<Case> {
+  var rng = random.new(seed)
+  [random_case(edit rng), larger_case(edit rng), dry_delta(edit rng), crowded_mesh(edit rng)]
+}
+
+test "every shortfall is listed, with the bottleneck that a plain search finds" (seed: u64) {
+  for case in case_of_each_kind(seed) {
+    plan = allocate(case.network, case.requests)
+    var shortfalls = List<Shortfall>(), limits = List<Bottleneck>()
+    for at, request in case.requests {
+      missing = request.amount - plan.deliveries[at]
+      if missing == 0 { continue }
+
+      limit = model.bottleneck(case.network, plan.flows, request.junction)
+      bottleneck = limits.find(limit) else limits.size
+      limits.push_unique(limit)
+      shortfalls.push(Shortfall { request: at, missing, bottleneck })
+    }
+
+    expect plan.shortfalls == shortfalls
+    expect plan.bottlenecks == limits
+  }
+}
+
+fn has_circle(network: Network, flows: [Int]) -> Bool {
+  var streams = List<(Int, Int)>()
+  for at, link in network.links {
+    if flows[at] > 0 { streams.push((link.from, link.to)) }
+    if flows[at] < 0 { streams.push((link.to, link.from)) }
+  }
+
+  graph.dependency_order(positions(network.junctions.size), streams) is :cycle(_)
+}
+
+test "no water runs in a circle" (seed: u64) {
+  for case in case_of_each_kind(seed) {
+    expect not has_circle(case.network, allocate(case.network, case.requests).flows)
+  }
+}
+
+test "the circles that routing leaves are taken out of the plan" {
+  var rng = random.new(1), with_circles = 0
+  for _ in 0..40 {
+    Case { network, requests } = crowded_mesh(edit rng)
+    if has_circle(network, sharing.divide(network, requests).flows) { with_circles += 1 }
+    expect not has_circle(network, allocate(network, requests).flows)
+  }
+
+  // If routing stops leaving any here, these networks no longer try what they're meant to.
+  expect with_circles > 0
 }
 
 // This also shows that the plans pass allocate's own checks, since it panics if one doesn't.

@@ -1,6 +1,9 @@
-// A slow, plain version of the sharing rules. It routes nothing: deliveries are possible exactly
-// when no set of junctions uses more than its inflows and the links into it can bring.
+// A slow, plain version of the rules for shares and bottlenecks. It routes nothing: deliveries are
+// possible exactly when no set of junctions uses more than its inflows and the links into it can
+// bring.
+import ./bottlenecks { Bottleneck, Cause }
 import ./helpers { Case, is_in, most_water_in, positions, used_in }
+import ./network { Network }
 
 data Fraction { over: Int, under: Int }
 
@@ -77,4 +80,48 @@ pub fn deliveries(case: Case) -> List<Int> {
   }
 
   rounded
+}
+
+// Flags the junctions that could send more water to this one, by going over every link until no
+// more are found.
+pub fn catchment(network: Network, flows: [Int], junction: Int) -> List<Bool> {
+  var is_inside = List.filled(network.junctions.size, false), has_grown = true
+  is_inside[junction] = true
+  while has_grown {
+    has_grown = false
+    for at, link in network.links {
+      if is_inside[link.from] == is_inside[link.to] { continue }
+
+      least = if link.direction is :two_way { -link.capacity } else { 0 }
+      if flows[at] != if is_inside[link.to] { link.capacity } else { least } {
+        is_inside[link.from] = true
+        is_inside[link.to] = true
+        has_grown = true
+      }
+    }
+  }
+
+  is_inside
+}
+
+// Returns the links into a junction's catchment, and the sources inside it.
+pub fn bottleneck(network: Network, flows: [Int], junction: Int) -> Bottleneck {
+  is_inside = catchment(network, flows, junction)
+  var links = List<Int>(), inflows = List<Int>()
+  for at, link in network.links {
+    if is_inside[link.from] == is_inside[link.to] { continue }
+    if is_inside[link.to] or link.direction is :two_way { links.push(at) }
+  }
+
+  for at, place in network.junctions {
+    if is_inside[at] and (place.inflow > 0 or place.is_source) { inflows.push(at) }
+  }
+
+  cause: Cause = if links.is_empty() {
+    if inflows.is_empty() { :no_source } else { :low_inflow }
+  } else {
+    if inflows.is_empty() { :full_links } else { :links_and_inflow }
+  }
+
+  Bottleneck { cause, links, inflows }
 }
