@@ -2,7 +2,7 @@
 import ./src/audit
 import ./src/bottlenecks
 import ./src/circles
-import ./src/network { Network, Problem, Request, is_valid_input, validate }
+import ./src/network { Network, Problem, Request, is_first_problem, is_valid_input, validate }
 import ./src/plan { Plan, conserves_water, keeps_limits, respects_ranks }
 import ./src/sharing
 
@@ -10,6 +10,7 @@ import ./src/sharing
 // proportion to its requests, as far as the links allow. It keeps nothing between calls.
 export fn allocate(network: Network, requests: [Request]) -> Plan fails Problem {
   claim succeeds == is_valid_input(network, requests)
+  claim if fails problem { is_first_problem(network, requests, problem) }
   claim if succeeds { keeps_limits(network, requests, result) }
   claim if succeeds { conserves_water(network, requests, result) }
   claim if succeeds { respects_ranks(network, requests, result) }

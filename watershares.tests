@@ -16,6 +16,23 @@ test "invalid input is refused" {
   expect allocate(network_of([1], []), [ask(1, 1)]) fails :request_from_nowhere(0)
 }
 
+test describe {
+  :negative_inflow(1)      => "junction 1 has a negative inflow"
+  :negative_capacity(2)    => "link 2 has a negative capacity"
+  :link_to_nowhere(3)      => "link 3 names a junction that doesn't exist"
+  :negative_request(4)     => "request 4 is for a negative amount"
+  :request_from_nowhere(5) => "request 5 names a junction that doesn't exist"
+  :too_much_requested(6)   => "request 6 takes the total past 9223372036854775807"
+}
+
+test "of several problems, the first is reported" {
+  links = [pump(0, 1, 1), pump(0, 9, 1), pump(0, 1, -1)]
+  requests = [ask(0, 1), ask(9, 1), ask(0, -1)]
+  expect allocate(network_of([0, -1, -1], links), requests) fails :negative_inflow(1)
+  expect allocate(network_of([0, 0], links), requests) fails :link_to_nowhere(1)
+  expect allocate(network_of([0, 0], []), requests) fails :request_from_nowhere(1)
+}
+
 test "a shortfall of one unit is listed, with its bottleneck" {
   plan = allocate(network_of([9, 0], [pump(0, 1, 4)]), [ask(0, 2), ask(1, 5)])
   expect plan.shortfalls == [Shortfall { request: 1, missing: 1, bottleneck: 0 }]

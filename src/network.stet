@@ -77,9 +77,37 @@ pub spec fn is_valid_input(network: Network, requests: [Request]) -> Bool {
     and requests.sum(request => request.amount) <= Int.max_value()
 }
 
-// Fails with the first problem among the junctions, then the links, and then the requests.
+// The input has this problem, and has none before it: junctions come first, then links, and then
+// requests.
+pub spec fn is_first_problem(network: Network, requests: [Request], problem: Problem) -> Bool {
+  count = network.junctions.size
+  match problem {
+    :negative_inflow(at) => at < count
+      and network.junctions[at].inflow < 0
+      and every junction in network.junctions[..at] { junction.inflow >= 0 }
+    :negative_capacity(at) => is_valid_up_to_link(network, at) and network.links[at].capacity < 0
+    :link_to_nowhere(at) => is_valid_up_to_link(network, at)
+      and not (0 <= network.links[at].from < count and 0 <= network.links[at].to < count)
+    :negative_request(at) =>
+      is_valid_up_to_request(network, requests, at) and requests[at].amount < 0
+    :request_from_nowhere(at) =>
+      is_valid_up_to_request(network, requests, at) and not 0 <= requests[at].junction < count
+    :too_much_requested(at) => is_valid_up_to_request(network, requests, at)
+      and requests[..at + 1].sum(request => request.amount) > Int.max_value()
+  }
+}
+
+spec fn is_valid_up_to_link(network: Network, at: Size) -> Bool {
+  at < network.links.size and is_valid_input(Network { ..network, links: network.links[..at] }, [])
+}
+
+spec fn is_valid_up_to_request(network: Network, requests: [Request], at: Size) -> Bool {
+  at < requests.size and is_valid_input(network, requests[..at])
+}
+
 pub fn validate(network: Network, requests: [Request]) fails Problem {
   claim succeeds == is_valid_input(network, requests)
+  claim if fails problem { is_first_problem(network, requests, problem) }
 
   count = network.junctions.size
   for at, junction in network.junctions {
