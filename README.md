@@ -62,7 +62,8 @@ take much longer, as when thousands of different bottlenecks each list thousands
 
 The search that makes the plan isn't proved. If it made one that failed a check, the call would
 abort. It also aborts if memory runs out or a `direction` is neither of its two values, and may if
-there are over 2^29 links or junctions. To survive that, make the call inside `watershares_TRY`.
+there are over 2^29 links or junctions. To survive that, make the call inside `watershares_TRY`,
+and after a call has stopped, start a new `watershares_Heap`.
 
 **Proved.** A call that returns gives a problem in place of a plan exactly when an amount is
 negative, a junction doesn't exist, or the requests' total is too large.

@@ -4,13 +4,19 @@ set -eu
 # Builds the library for C, and runs the programs that call it. It runs in the package's folder.
 stet build --lib c watershares.stet -o dist/c
 
+# Usage: compile NAME [FOLDER]
 compile() {
-  cc -O2 -Wall -Wextra -Werror -iquote dist/c "hosts/c/$1.c" \
+  cc -O2 -Wall -Wextra -Werror -iquote dist/c "${2:-hosts/c}/$1.c" \
     dist/c/libwatershares.a -pthread -o "dist/$1"
 }
 
 compile tests
 dist/tests
+
+# Callers will copy the README's example, so it has to work.
+sed -n '/^```c$/,/^```$/p' README.md | sed '/^```/d' > dist/example.c
+compile example dist
+[ "$(dist/example)" = "The dike gets 30, because link 0 is full." ]
 
 compile planner
 dist/planner > dist/planner.txt

@@ -22,15 +22,15 @@ static const watershares_Network network = {
     .links = {.data = links, .size = COUNT(links)},
 };
 
-static void test_a_shortage(void) {
-  const watershares_Request requests[] = {
-      {.junction = 2, .amount = 80, .rank = 2},
-      {.junction = 1, .amount = 25, .rank = 1},
-      {.junction = 0, .amount = 40, .rank = 2},
-  };
+static const watershares_Request large_requests[] = {
+    {.junction = 2, .amount = 80, .rank = 2},
+    {.junction = 1, .amount = 25, .rank = 1},
+    {.junction = 0, .amount = 40, .rank = 2},
+};
 
-  watershares_PlanOrProblem result =
-      watershares_allocate(&network, (watershares_RequestSlice){requests, COUNT(requests)});
+static const watershares_RequestSlice shortage = {large_requests, COUNT(large_requests)};
+
+static void check_the_shortage_plan(watershares_PlanOrProblem result) {
   CHECK(result.kind == watershares_PlanOrProblem_ok);
   CHECK_LIST(result.ok.deliveries, 60, 10, 30);
   CHECK_LIST(result.ok.flows, 10, -60);
@@ -42,6 +42,11 @@ static void test_a_shortage(void) {
   const watershares_Bottleneck *pump = &result.ok.bottlenecks.data[behind_pump.bottleneck];
   CHECK(pump->cause == watershares_Cause_full_links && pump->inflows.size == 0);
   CHECK_LIST(pump->links, 0);
+}
+
+static void test_a_shortage(void) {
+  watershares_PlanOrProblem result = watershares_allocate(&network, shortage);
+  check_the_shortage_plan(result);
   watershares_drop_Plan(&result.ok);
 }
 
@@ -67,6 +72,79 @@ static void test_a_refusal(void) {
   watershares_drop_Text(&message);
 }
 
+// This is a function of its own, so that no test's variables are live across TRY's longjmp.
+static watershares_TryStatus try_the_shortage(watershares_Heap *heap,
+                                              const watershares_Network *canals,
+                                              watershares_PlanOrProblem *result) {
+  return watershares_TRY(heap, *result = watershares_allocate(canals, shortage));
+}
+
+static void test_a_bad_direction_can_be_survived(void) {
+  for (int direction = 2; direction <= UINT8_MAX; direction++) {
+    watershares_Link bad_links[] = {links[0], links[1]};
+    bad_links[direction % 2].direction = direction;
+    watershares_Network bad = network;
+    bad.links.data = bad_links;
+
+    watershares_Heap heap = {0};
+    watershares_PlanOrProblem result;
+    CHECK(try_the_shortage(&heap, &bad, &result) == watershares_PANICKED);
+    CHECK(watershares_stopped()[0] != '\0' && heap.size == 0);
+  }
+
+  test_a_shortage();
+}
+
+// An allocator that gives out only so many blocks, and counts those that haven't come back.
+typedef struct { int allowed, held; } Blocks;
+
+static void *take_block(void *context, size_t size) {
+  Blocks *blocks = context;
+  if (blocks->allowed == 0) return NULL;
+  blocks->allowed--;
+  blocks->held++;
+  return malloc(size);
+}
+
+static void return_block(void *context, void *block) {
+  ((Blocks *)context)->held--;
+  free(block);
+}
+
+// Returns whether that many blocks were enough for a plan. Either way, none may be left over.
+static bool plan_with_blocks(int allowed) {
+  Blocks blocks = {.allowed = allowed};
+  watershares_Heap heap = {.allocate = take_block, .release = return_block, .context = &blocks};
+
+  watershares_PlanOrProblem result;
+  watershares_TryStatus status = try_the_shortage(&heap, &network, &result);
+  if (status == watershares_RETURNED) {
+    check_the_shortage_plan(result);
+    CHECK(watershares_TRY(&heap, watershares_drop_Plan(&result.ok)) == watershares_RETURNED);
+  } else {
+    CHECK(status == watershares_OUT_OF_MEMORY);
+  }
+
+  CHECK(blocks.held == 0);
+  return status == watershares_RETURNED;
+}
+
+static void test_any_block_of_memory_may_be_refused(void) {
+  int allowed = 0;
+  while (!plan_with_blocks(allowed)) CHECK(++allowed < 10000);
+  CHECK(allowed > 0);
+}
+
+static void test_a_heap_limit_can_be_survived(void) {
+  watershares_Heap heap = {.limit = 64};
+  watershares_PlanOrProblem result;
+  CHECK(try_the_shortage(&heap, &network, &result) == watershares_OUT_OF_MEMORY);
+
+  // The README tells callers to start a new heap after a call has stopped.
+  CHECK(try_the_shortage(&heap, &network, &result) == watershares_HEAP_LOST);
+  test_a_shortage();
+}
+
 static void *plan_repeatedly(void *unused) {
   for (int round = 0; round < 1000; round++) test_a_shortage();
   return unused;
@@ -85,6 +163,9 @@ int main(void) {
   test_a_shortage();
   test_empty_lists_may_be_null();
   test_a_refusal();
+  test_a_bad_direction_can_be_survived();
+  test_any_block_of_memory_may_be_refused();
+  test_a_heap_limit_can_be_survived();
   test_threads_can_share_a_network();
   puts("The C tests passed.");
 }
