@@ -1,6 +1,6 @@
 // Divides scarce fresh water through a network of canals by priority of use.
 import ./src/audit
-import ./src/bottlenecks
+import ./src/bottlenecks { lists_shortfalls }
 import ./src/circles
 import ./src/network { Network, Problem, Request, is_first_problem, is_valid_input, validate }
 import ./src/plan { Plan, conserves_water, keeps_limits, respects_ranks }
@@ -14,6 +14,9 @@ export fn allocate(network: Network, requests: [Request]) -> Plan fails Problem 
   claim if succeeds { keeps_limits(network, requests, result) }
   claim if succeeds { conserves_water(network, requests, result) }
   claim if succeeds { respects_ranks(network, requests, result) }
+  claim if succeeds {
+    lists_shortfalls(requests, result.deliveries, result.shortfalls)
+  }
 
   validate(network, requests)
   plan = draw_up(network, requests)

@@ -29,6 +29,22 @@ pub data Bottleneck {
   inflows: List<Int>,
 }
 
+// There's one shortfall for each request that gets less than it asked for, in the requests' order,
+// and it says how much less.
+pub spec fn lists_shortfalls(
+  requests: [Request],
+  deliveries: [Int],
+  shortfalls: [Shortfall],
+) -> Bool {
+  deliveries.size >= requests.size
+    and shortfalls.map(shortfall => Int(shortfall.request))
+      == range_list(0, requests.size).filter(at => deliveries[at] < requests[at].amount)
+    and every shortfall in shortfalls {
+      shortfall.request < requests.size
+        and shortfall.missing == requests[shortfall.request].amount - deliveries[shortfall.request]
+    }
+}
+
 // Returns the shortfalls and their bottlenecks, given deliveries that can't be improved on.
 pub fn explain(
   network: Network,
@@ -36,6 +52,8 @@ pub fn explain(
   deliveries: [Int],
   flows: [Int],
 ) -> (List<Shortfall>, List<Bottleneck>) {
+  claim lists_shortfalls(requests, deliveries, result.0)
+
   var survey = Survey.of(network, flows), shortfalls = List<Shortfall>()
   for at, request in requests {
     missing = request.amount - deliveries[at]
