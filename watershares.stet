@@ -3,7 +3,7 @@ import ./src/audit
 import ./src/bottlenecks { lists_shortfalls }
 import ./src/circles
 import ./src/network { Network, Problem, Request, is_first_problem, is_valid_input, validate }
-import ./src/plan { Plan, conserves_water, keeps_limits, respects_ranks }
+import ./src/plan { Plan, conserves_water, has_no_circle, keeps_limits, respects_ranks }
 import ./src/sharing
 
 // Serves each rank in turn with all the water that can reach it, and shares a rank's shortage in
@@ -13,6 +13,7 @@ export fn allocate(network: Network, requests: [Request]) -> Plan fails Problem 
   claim if fails problem { is_first_problem(network, requests, problem) }
   claim if succeeds { keeps_limits(network, requests, result) }
   claim if succeeds { conserves_water(network, requests, result) }
+  claim if succeeds { has_no_circle(network, result) }
   claim if succeeds { respects_ranks(network, requests, result) }
   claim if succeeds {
     lists_shortfalls(requests, result.deliveries, result.shortfalls)
@@ -22,6 +23,7 @@ export fn allocate(network: Network, requests: [Request]) -> Plan fails Problem 
   plan = draw_up(network, requests)
   if not audit.is_within_limits(network, requests, plan) { panic("the plan breaks a limit") }
   if not audit.is_balanced(network, requests, plan) { panic("the plan gains or loses water") }
+  if not audit.is_free_of_circles(network, plan) { panic("the plan runs water in a circle") }
   if not audit.is_by_rank(network, requests, plan) { panic("the plan passes over a higher rank") }
   plan
 }

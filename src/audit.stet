@@ -1,9 +1,13 @@
 // Checks a finished plan. The search that made it isn't proved, but a plan that passes these checks
 // is proved to keep the rules.
-part proofs/ranks
+part proofs/circles, proofs/ranks
 
+import graph
 import ./network { Network, Request, is_valid_input }
-import ./plan { Plan, conserves_water, keeps_limits, respects_ranks, served_down_to, total_at }
+import ./plan {
+  Plan, conserves_water, has_no_circle, is_stream, keeps_limits, respects_ranks, served_down_to,
+  total_at,
+}
 
 pub fn is_within_limits(network: Network, requests: [Request], plan: Plan) -> Bool {
   claim result == keeps_limits(network, requests, plan)
@@ -57,6 +61,40 @@ fn totals(junction_count: Size, places: [Int], amounts: [Int]) -> List<i128> {
   }
 
   sums
+}
+
+pub fn is_free_of_circles(network: Network, plan: Plan) -> Bool {
+  claim if result { has_no_circle(network, plan) }
+
+  heights = heights_along_flows(network, plan.flows)
+  if not runs_downhill(network, plan, heights) { return false }
+  proof downhill_rules_out_circles(network, plan, heights)
+  true
+}
+
+// Numbers the junctions so that water runs from higher to lower, except within a circle. Nothing
+// relies on this being right, since `runs_downhill` checks it.
+fn heights_along_flows(network: Network, flows: [Int]) -> List<u32> {
+  var streams = List<(Int, Int)>()
+  for at, link in network.links {
+    if flows[at] > 0 { streams.push((link.from, link.to)) }
+    if flows[at] < 0 { streams.push((link.to, link.from)) }
+  }
+
+  water = graph.Graph.from_edges(network.junctions.size, streams)
+    else panic("over 2^30 junctions or links")
+  water.strongly_connected_components().labels
+}
+
+fn runs_downhill(network: Network, plan: Plan, heights: [u32]) -> Bool {
+  claim if result { are_sound_heights(network, plan, heights) }
+
+  for at, link in network.links {
+    if plan.flows[at] > 0 and heights[link.from] <= heights[link.to] { return false }
+    if plan.flows[at] < 0 and heights[link.to] <= heights[link.from] { return false }
+  }
+
+  true
 }
 
 // Whether no water could be moved, or drawn, to reduce a higher rank's shortage.

@@ -29,6 +29,13 @@ test "water that appears or vanishes is caught" {
   expect not is_balanced(polder, asked, plan_of([6, each(3, 5), 0], [6, -4], [10, 0, 0]))
 }
 
+test "water that runs in a circle is caught, and water that parts and meets again isn't" {
+  ring = network_of([0, 0, 0], [pump(0, 1, 9), pump(1, 2, 9), canal(0, 2, 9), canal(1, 1, 9)])
+  expect is_free_of_circles(ring, plan_of([], [2, 2, each(0, 2), 0], []))
+  expect not is_free_of_circles(ring, plan_of([], [2, 2, -1, 0], []))
+  expect not is_free_of_circles(ring, plan_of([], [0, 0, 0, each(1, -1)], []))
+}
+
 test "water that goes to a lower rank, or stays undrawn, is caught" {
   bad = each(
     plan_of([5, 5, 0], [5, -5], [10, 0, 0]),

@@ -59,3 +59,24 @@ pub spec fn respects_ranks(network: Network, requests: [Request], plan: Plan) ->
     }
   }
 }
+
+// Some link carries water from the one junction to the other.
+pub spec fn sends_water(network: Network, plan: Plan, from: Int, to: Int) -> Bool {
+  any at, link in network.links {
+    flow = plan.flows.get(at) else 0
+    (flow > 0 and link.from == from and link.to == to)
+      or (flow < 0 and link.to == from and link.from == to)
+  }
+}
+
+// Water runs from each of these junctions to the next.
+pub spec fn is_stream(network: Network, plan: Plan, route: [Int]) -> Bool {
+  every at in 1..route.size { sends_water(network, plan, route[at - 1], route[at]) }
+}
+
+// Water never comes back to a junction that it has left.
+pub spec fn has_no_circle(network: Network, plan: Plan) -> Bool {
+  every route: List<Int> {
+    if route.size > 1 and is_stream(network, plan, route) { route[0] != route[route.size - 1] }
+  }
+}
