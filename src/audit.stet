@@ -1,6 +1,6 @@
 // Checks a finished plan. The search that made it isn't proved, but a plan that passes these checks
 // is proved to keep the rules.
-part proofs/circles, proofs/ranks
+part proofs/areas, proofs/circles, proofs/ranks
 
 import graph
 import ./network { Network, Request, is_valid_input }
