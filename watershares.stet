@@ -3,7 +3,9 @@ import ./src/audit
 import ./src/bottlenecks { lists_shortfalls }
 import ./src/circles
 import ./src/network { Network, Problem, Request, is_first_problem, is_valid_input, validate }
-import ./src/plan { Plan, conserves_water, has_no_circle, keeps_limits, respects_ranks }
+import ./src/plan {
+  Plan, conserves_water, has_no_circle, keeps_limits, respects_ranks, shares_in_proportion,
+}
 import ./src/sharing
 
 // Serves each rank in turn with all the water that can reach it, and shares a rank's shortage in
@@ -15,6 +17,7 @@ export fn allocate(network: Network, requests: [Request]) -> Plan fails Problem 
   claim if succeeds { conserves_water(network, requests, result) }
   claim if succeeds { has_no_circle(network, result) }
   claim if succeeds { respects_ranks(network, requests, result) }
+  claim if succeeds { shares_in_proportion(network, requests, result) }
   claim if succeeds {
     lists_shortfalls(requests, result.deliveries, result.shortfalls)
   }
@@ -24,7 +27,7 @@ export fn allocate(network: Network, requests: [Request]) -> Plan fails Problem 
   if not audit.is_within_limits(network, requests, plan) { panic("the plan breaks a limit") }
   if not audit.is_balanced(network, requests, plan) { panic("the plan gains or loses water") }
   if not audit.is_free_of_circles(network, plan) { panic("the plan runs water in a circle") }
-  if not audit.is_by_rank(network, requests, plan) { panic("the plan passes over a higher rank") }
+  if not audit.is_fair(network, requests, plan) { panic("the plan passes over a greater need") }
   plan
 }
 

@@ -1,12 +1,12 @@
 // Checks a finished plan. The search that made it isn't proved, but a plan that passes these checks
 // is proved to keep the rules.
-part proofs/areas, proofs/circles, proofs/ranks
+part proofs/areas, proofs/circles, proofs/ranks, proofs/shares
 
 import graph
 import ./network { Network, Request, is_valid_input }
 import ./plan {
-  Plan, conserves_water, has_no_circle, is_stream, keeps_limits, respects_ranks, served_down_to,
-  total_at,
+  Plan, can_spare, conserves_water, gain, has_no_circle, is_stream, keeps_limits, respects_ranks,
+  served_down_to, shares_in_proportion, total_at,
 }
 
 pub fn is_within_limits(network: Network, requests: [Request], plan: Plan) -> Bool {
@@ -97,42 +97,67 @@ fn runs_downhill(network: Network, plan: Plan, heights: [u32]) -> Bool {
   true
 }
 
-// Whether no water could be moved, or drawn, to reduce a higher rank's shortage.
-pub fn is_by_rank(network: Network, requests: [Request], plan: Plan) -> Bool {
+// Whether no water could be moved, or drawn, to reduce the shortage of a higher rank, or of a peer
+// that's worse off.
+pub fn is_fair(network: Network, requests: [Request], plan: Plan) -> Bool {
   proved require is_valid_input(network, requests)
   proved require keeps_limits(network, requests, plan), conserves_water(network, requests, plan)
   claim if result { respects_ranks(network, requests, plan) }
+  claim if result { shares_in_proportion(network, requests, plan) }
 
   needs = needs_within_reach(network, requests, plan)
   if not needs_hold(network, requests, plan, needs) { return false }
   proof needs_settle_ranks(network, requests, plan, needs)
+  proof needs_settle_shares(network, requests, plan, needs)
   true
 }
 
-// Returns, for each junction, the highest rank that falls short anywhere it could send more water.
-// Nothing relies on this being right, since `needs_hold` checks it.
-fn needs_within_reach(network: Network, requests: [Request], plan: Plan) -> List<Int?> {
-  var unmet = List<Request>()
-  for at, request in requests {
-    if plan.deliveries[at] < request.amount { unmet.push(request) }
-  }
+// A request that falls short.
+type Need { rank: Int, delivered: Int, asked: Int } where 0 <= delivered < asked
 
-  unmet.sort_by_int(request => request.rank)
+fn need_of(request: Request, delivered: Int) -> Need? {
+  if not 0 <= delivered < request.amount { return none }
+  Need { rank: request.rank, delivered, asked: request.amount }
+}
 
-  // allow(slow-guard): it's one pass over the goals, which the search makes anyway.
-  goals = network.open_ways(plan.flows).first_goal(unmet.map(request => request.junction))
-  goals.map(goal => goal.map(at => unmet[at].rank))
+// Within a rank, the more urgent need is the one that would have the smaller fraction of what it
+// asked for, given one more unit.
+fn Need.is_more_urgent(self, other: Need) -> Bool {
+  if @rank != other.rank { return @rank < other.rank }
+  i128(@delivered + 1) * other.asked < i128(other.delivered + 1) * @asked
+}
+
+// Whether this need should have had a unit of what went to the request.
+fn Need.is_owed_by(self, request: Request, delivered: Int) -> Bool {
+  if delivered <= 0 { return false }
+  if @rank != request.rank { return @rank < request.rank }
+  i128(@delivered + 1) * request.amount <= i128(delivered - 1) * @asked
 }
 
 // Whether the first need is at least as urgent as the second.
-fn covers(need: Int?, other: Int?) -> Bool {
-  rank = other else return true
-  need is some(own) and own <= rank
+fn covers(need: Need?, other: Need?) -> Bool {
+  second = other else return true
+  need is some(first) and not second.is_more_urgent(first)
+}
+
+// Returns, for each junction, the most urgent need anywhere it could send more water. Nothing
+// relies on this being right, since `needs_hold` checks it.
+fn needs_within_reach(network: Network, requests: [Request], plan: Plan) -> List<Need?> {
+  var unmet = List<(Need, Int)>()
+  for at, request in requests {
+    if need_of(request, plan.deliveries[at]) is some(need) { unmet.push((need, request.junction)) }
+  }
+
+  unmet.sort_with((a, b) => a.0.is_more_urgent(b.0))
+
+  // allow(slow-guard): it's one pass over the goals, which the search makes anyway.
+  goals = network.open_ways(plan.flows).first_goal(unmet.map(((_, junction)) => junction))
+  goals.map(goal => goal.map(at => unmet[at].0))
 }
 
 // Checks that each shortage is felt wherever water could come from to relieve it, and that in those
-// places no inflow is left undrawn, and no lower rank is served.
-fn needs_hold(network: Network, requests: [Request], plan: Plan, needs: [Int?]) -> Bool {
+// places no inflow is left undrawn, and nobody gets water that's owed to it.
+fn needs_hold(network: Network, requests: [Request], plan: Plan, needs: [Need?]) -> Bool {
   claim if result { are_sound_needs(network, requests, plan, needs) }
 
   if needs.size != network.junctions.size { return false }
@@ -149,9 +174,9 @@ fn needs_hold(network: Network, requests: [Request], plan: Plan, needs: [Int?]) 
   }
 
   for at, request in requests {
-    need = needs[request.junction]
-    if plan.deliveries[at] < request.amount and not covers(need, request.rank) { return false }
-    if plan.deliveries[at] > 0 and not covers(request.rank, need) { return false }
+    felt = needs[request.junction]
+    if not covers(felt, need_of(request, plan.deliveries[at])) { return false }
+    if felt is some(need) and need.is_owed_by(request, plan.deliveries[at]) { return false }
   }
 
   true

@@ -10,7 +10,7 @@ fn plan_of(deliveries: [Int], flows: [Int], intakes: [Int]) -> Plan {
 test "a good plan passes" {
   good = plan_of([6, 4, 0], [6, -4], [10, 0, 0])
   expect is_within_limits(polder, asked, good) and is_balanced(polder, asked, good)
-  expect is_by_rank(polder, asked, good)
+  expect is_fair(polder, asked, good)
 }
 
 test "a plan that breaks a limit is caught" {
@@ -42,5 +42,22 @@ test "water that goes to a lower rank, or stays undrawn, is caught" {
     plan_of([6, 3, 1], [6, -3], [10, 0, 0]),
     plan_of([6, 3, 0], [6, -3], [9, 0, 0]),
   )
-  expect not is_by_rank(polder, asked, bad)
+  expect not is_fair(polder, asked, bad)
+}
+
+// Returns whether it's fair to split 30 this way, between a request for 20 and one for 40 that's
+// behind a pump.
+fn is_fair_split(near: Int, capacity: Int) -> Bool {
+  network = network_of([30, 0], [pump(0, 1, capacity)])
+  far = 30 - near
+  is_fair(network, [ask(0, 20), ask(1, 40)], plan_of([near, far], [far], [30, 0]))
+}
+
+test "a share that's a whole unit off is caught, unless the canals allow no better" {
+  expect is_fair_split(10, 50) and is_fair_split(15, 15)
+  expect not is_fair_split(each(9, 11), 50)
+  expect not is_fair_split(15, 16)
+
+  // A full pump doesn't excuse giving too much to the request behind it.
+  expect not is_fair_split(9, 21)
 }

@@ -60,6 +60,36 @@ pub spec fn respects_ranks(network: Network, requests: [Request], plan: Plan) ->
   }
 }
 
+// The giver's rank is lower than the taker's. Or it's the same, and with one unit less, the giver
+// would still get as large a fraction of its request as the taker would with one more.
+pub spec fn can_spare(requests: [Request], plan: Plan, giver: Int, taker: Int) -> Bool {
+  own = requests.get(giver) else return false
+  other = requests.get(taker) else return false
+  if own.rank != other.rank { return own.rank > other.rank }
+  ((plan.deliveries.get(giver) else 0) - 1) * other.amount
+    >= ((plan.deliveries.get(taker) else 0) + 1) * own.amount
+}
+
+// Any other plan that brings a request more has to take water from a higher rank, or from a peer
+// whose share is no larger, to within a unit.
+pub spec fn shares_in_proportion(network: Network, requests: [Request], plan: Plan) -> Bool {
+  every rival: Plan, taker: Int {
+    if 0 <= taker < requests.size
+        and keeps_limits(network, requests, rival)
+        and conserves_water(network, requests, rival)
+        and gain(plan, rival, taker) > 0 {
+      any giver in 0..requests.size {
+        gain(plan, rival, giver) < 0 and not can_spare(requests, plan, giver, taker)
+      }
+    }
+  }
+}
+
+// Returns how much more the request would get from the rival than from the plan.
+pub spec fn gain(plan: Plan, rival: Plan, request: Int) -> Int {
+  (rival.deliveries.get(request) else 0) - (plan.deliveries.get(request) else 0)
+}
+
 // Some link carries water from the one junction to the other.
 pub spec fn sends_water(network: Network, plan: Plan, from: Int, to: Int) -> Bool {
   any at, link in network.links {

@@ -91,3 +91,13 @@ proof fn sealed_area_gets_no_more(
   prove drawn_in(area, rival) <= drawn_in(area, plan)
   prove brought_in(area, network, rival) <= brought_in(area, network, plan)
 }
+
+// If an area gets no more in all, one request there can only gain what another loses.
+proof fn gain_has_a_cost(requests: [Request], plan: Plan, rival: Plan, area: [Bool], taker: Int) {
+  require used_in(area, requests, rival) <= used_in(area, requests, plan)
+  require 0 <= taker < requests.size, is_in(area, requests[taker].junction)
+  require gain(plan, rival, taker) > 0
+  claim any giver in 0..requests.size {
+    is_in(area, requests[giver].junction) and gain(plan, rival, giver) < 0
+  }
+}

@@ -4,7 +4,7 @@
 // more water there. All of that water goes to those ranks, and elsewhere they're served in full.
 part of audit
 
-spec fn are_sound_needs(network: Network, requests: [Request], plan: Plan, needs: [Int?]) -> Bool {
+spec fn are_sound_needs(network: Network, requests: [Request], plan: Plan, needs: [Need?]) -> Bool {
   needs.size == network.junctions.size
     and (every at, link in network.links {
       (plan.flows[at] >= link.capacity or covers(needs[link.from], needs[link.to]))
@@ -14,8 +14,9 @@ spec fn are_sound_needs(network: Network, requests: [Request], plan: Plan, needs
       needs[at] is none or plan.intakes[at] >= junction.inflow
     })
     and (every at, request in requests {
-      (plan.deliveries[at] >= request.amount or covers(needs[request.junction], request.rank))
-        and (plan.deliveries[at] <= 0 or covers(request.rank, needs[request.junction]))
+      felt = needs[request.junction]
+      covers(felt, need_of(request, plan.deliveries[at]))
+        and not (felt is some(need) and need.is_owed_by(request, plan.deliveries[at]))
     })
 }
 
@@ -23,7 +24,7 @@ proof fn no_rival_does_better(
   network: Network,
   requests: [Request],
   plan: Plan,
-  needs: [Int?],
+  needs: [Need?],
   rival: Plan,
   rank: Int,
 ) {
@@ -33,13 +34,13 @@ proof fn no_rival_does_better(
   require are_sound_needs(network, requests, plan, needs)
   claim served_down_to(rank, requests, rival) <= served_down_to(rank, requests, plan)
 
-  dry = needs.map(need => need is some(own) and own <= rank)
+  dry = needs.map(need => need is some(own) and own.rank <= rank)
   sealed_area_gets_no_more(network, requests, plan, rival, dry)
   prove served_down_to(rank, requests, rival) - used_in(dry, requests, rival)
     <= served_down_to(rank, requests, plan) - used_in(dry, requests, plan)
 }
 
-proof fn needs_settle_ranks(network: Network, requests: [Request], plan: Plan, needs: [Int?]) {
+proof fn needs_settle_ranks(network: Network, requests: [Request], plan: Plan, needs: [Need?]) {
   require is_valid_input(network, requests)
   require keeps_limits(network, requests, plan), conserves_water(network, requests, plan)
   require are_sound_needs(network, requests, plan, needs)
