@@ -5,6 +5,7 @@ import ./src/helpers {
   Case, ask, canal, network_of, positions, pump, random_case, random_links, unlimited,
 }
 import ./src/model
+import ./src/network { Link }
 
 test "only the water that's delivered is drawn" {
   plan =
@@ -206,4 +207,25 @@ test "the order of the links makes no difference to the deliveries" (seed: u64) 
   var shuffled = copy network
   rng.shuffle(edit shuffled.links)
   expect allocate(shuffled, requests).deliveries == allocate(network, requests).deliveries
+}
+
+// The model's amounts are small, so this tries the rounding on large ones.
+test "where no canal limits them, shares of any size go by the largest remainder" (seed: u64) {
+  var rng = random.new(seed)
+  count = rng.between(2, 40)
+  most = min(1 << rng.between(1, 62), unlimited / count)
+  requests = List.filled_by(count, at => ask(at, rng.between(1, most)))
+  wanted = requests.sum(request => request.amount)
+  inflow = rng.between(0, wanted)
+
+  var links = List<Link>(), inflows = List.filled(count, 0)
+  for to in 1..count { links.push(canal(rng.below(to), to, unlimited)) }
+  inflows[rng.below(count)] = inflow
+
+  exact = requests.map(request => i128(request.amount) * inflow)
+  var expected = exact.map(share => Int(share / wanted))
+  queue = positions(count).sorted_by(at => -Int(exact[at] % wanted))
+  for at in queue[..inflow - expected.sum()] { expected[at] += 1 }
+
+  expect allocate(network_of(inflows, links), requests).deliveries == expected
 }
