@@ -4,7 +4,8 @@ import ./src/bottlenecks { lists_shortfalls }
 import ./src/circles
 import ./src/network { Network, Problem, Request, is_first_problem, is_valid_input, validate }
 import ./src/plan {
-  Plan, conserves_water, has_no_circle, keeps_limits, respects_ranks, shares_in_proportion,
+  Plan, conserves_water, has_no_circle, keeps_limits, names_reached_limits, respects_ranks,
+  shares_in_proportion,
 }
 import ./src/sharing
 
@@ -22,12 +23,18 @@ export fn allocate(network: Network, requests: [Request]) -> Plan fails Problem 
     lists_shortfalls(requests, result.deliveries, result.shortfalls)
   }
 
+  claim if succeeds { names_reached_limits(network, result) }
+
   validate(network, requests)
   plan = draw_up(network, requests)
   if not audit.is_within_limits(network, requests, plan) { panic("the plan breaks a limit") }
   if not audit.is_balanced(network, requests, plan) { panic("the plan gains or loses water") }
   if not audit.is_free_of_circles(network, plan) { panic("the plan runs water in a circle") }
   if not audit.is_fair(network, requests, plan) { panic("the plan passes over a greater need") }
+  if not audit.are_limits_reached(network, plan) {
+    panic("the plan names a limit that isn't reached")
+  }
+
   plan
 }
 

@@ -1,12 +1,12 @@
 // Checks a finished plan. The search that made it isn't proved, but a plan that passes these checks
 // is proved to keep the rules.
-part proofs/areas, proofs/circles, proofs/ranks, proofs/shares
+part audit/bottlenecks, proofs/areas, proofs/circles, proofs/ranks, proofs/shares
 
 import graph
 import ./network { Network, Request, is_valid_input }
 import ./plan {
-  Plan, can_spare, conserves_water, gain, has_no_circle, is_stream, keeps_limits, respects_ranks,
-  served_down_to, shares_in_proportion, total_at,
+  Plan, can_spare, conserves_water, gain, has_no_circle, is_stream, keeps_limits,
+  names_reached_limits, respects_ranks, served_down_to, shares_in_proportion, total_at,
 }
 
 pub fn is_within_limits(network: Network, requests: [Request], plan: Plan) -> Bool {

@@ -1,3 +1,4 @@
+import ./bottlenecks { Bottleneck, Shortfall }
 import ./helpers { ask, canal, network_of, pump }
 
 const polder = network_of([10, 0, 0], [pump(0, 1, 6), canal(2, 0, 5)])
@@ -60,4 +61,25 @@ test "a share that's a whole unit off is caught, unless the canals allow no bett
 
   // A full pump doesn't excuse giving too much to the request behind it.
   expect not is_fair_split(9, 21)
+}
+
+// Returns the good plan for the polder, with this bottleneck for one of its shortfalls.
+fn blaming(request: Size, links: [Int], inflows: [Int]) -> Plan {
+  var plan = plan_of([6, 4, 0], [6, -4], [10, 0, 0])
+  missing = asked[request].amount - plan.deliveries[request]
+  plan.shortfalls = [Shortfall { request, missing, bottleneck: 0 }]
+  plan.bottlenecks = [Bottleneck { cause: :links_and_inflow, links, inflows }]
+  plan
+}
+
+test "a bottleneck that names a link with room, or a junction with no source, is caught" {
+  expect are_limits_reached(polder, blaming(0, [0], [0]))
+  expect not are_limits_reached(polder, blaming(0, [0, each(-1, 1, 2)], []))
+  expect not are_limits_reached(polder, blaming(0, [], [0, each(-1, 1, 3)]))
+}
+
+test "a bottleneck that's missing, or names a source with water left, is caught" {
+  good = blaming(1, [], [0])
+  expect not are_limits_reached(polder, Plan { ..good, bottlenecks: [] })
+  expect not are_limits_reached(network_of([11, 0, 0], polder.links), good)
 }

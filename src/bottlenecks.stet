@@ -99,7 +99,7 @@ fn Survey.of(network: Network, flows: [Int]) -> Survey {
 
   var zones = List.filled(components.count, Zone {})
   for at, junction in network.junctions {
-    if junction.inflow > 0 or junction.is_source {
+    if junction.counts_as_source() {
       zones[zone_of[at]].inflows.push(at)
       zones[zone_of[at]].is_idle = false
     }

@@ -47,6 +47,8 @@ Problem is Shown {
   }
 }
 
+pub fn Junction.counts_as_source(self) -> Bool { @inflow > 0 or @is_source }
+
 // Returns the most that the link can carry from `to` back to `from`.
 pub fn Link.back_capacity(self) -> Int {
   match @direction {

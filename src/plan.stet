@@ -90,6 +90,25 @@ pub spec fn gain(plan: Plan, rival: Plan, request: Int) -> Int {
   (rival.deliveries.get(request) else 0) - (plan.deliveries.get(request) else 0)
 }
 
+// Each shortfall has a bottleneck, whose links are all full and whose inflows are all used up.
+pub spec fn names_reached_limits(network: Network, plan: Plan) -> Bool {
+  (every shortfall in plan.shortfalls { shortfall.bottleneck < plan.bottlenecks.size })
+    and every limit in plan.bottlenecks { is_reached(network, plan, limit) }
+}
+
+pub spec fn is_reached(network: Network, plan: Plan, limit: Bottleneck) -> Bool {
+  (every at in limit.links {
+    network.links.get(at) is some(link)
+      and plan.flows.get(at) is some(flow)
+      and (flow == link.capacity or flow == -link.capacity)
+  })
+    and (every at in limit.inflows {
+      network.junctions.get(at) is some(junction)
+        and plan.intakes.get(at) == junction.inflow
+        and (junction.inflow > 0 or junction.is_source)
+    })
+}
+
 // Some link carries water from the one junction to the other.
 pub spec fn sends_water(network: Network, plan: Plan, from: Int, to: Int) -> Bool {
   any at, link in network.links {
