@@ -4,8 +4,8 @@ import ./src/bottlenecks { lists_shortfalls }
 import ./src/circles
 import ./src/network { Network, Problem, Request, is_first_problem, is_valid_input, validate }
 import ./src/plan {
-  Plan, conserves_water, has_no_circle, keeps_limits, names_reached_limits, respects_ranks,
-  shares_in_proportion,
+  Plan, conserves_water, has_no_circle, keeps_limits, names_every_limit, names_reached_limits,
+  respects_ranks, shares_in_proportion,
 }
 import ./src/sharing
 
@@ -24,6 +24,7 @@ export fn allocate(network: Network, requests: [Request]) -> Plan fails Problem 
   }
 
   claim if succeeds { names_reached_limits(network, result) }
+  claim if succeeds { names_every_limit(network, requests, result) }
 
   validate(network, requests)
   plan = draw_up(network, requests)
@@ -33,6 +34,10 @@ export fn allocate(network: Network, requests: [Request]) -> Plan fails Problem 
   if not audit.is_fair(network, requests, plan) { panic("the plan passes over a greater need") }
   if not audit.are_limits_reached(network, plan) {
     panic("the plan names a limit that isn't reached")
+  }
+
+  if not audit.are_limits_complete(network, requests, plan) {
+    panic("the plan leaves a limit out of a bottleneck")
   }
 
   plan

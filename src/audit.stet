@@ -1,12 +1,19 @@
 // Checks a finished plan. The search that made it isn't proved, but a plan that passes these checks
 // is proved to keep the rules.
-part audit/bottlenecks, proofs/areas, proofs/circles, proofs/ranks, proofs/shares
+part audit/bottlenecks
+part proofs/areas
+part proofs/bottlenecks
+part proofs/circles
+part proofs/ranks
+part proofs/shares
 
 import graph
+import ./bottlenecks { Bottleneck }
 import ./network { Network, Request, is_valid_input }
 import ./plan {
-  Plan, can_spare, conserves_water, gain, has_no_circle, is_stream, keeps_limits,
-  names_reached_limits, respects_ranks, served_down_to, shares_in_proportion, total_at,
+  Plan, can_spare, conserves_water, gain, has_no_circle, holds_back, is_reached, is_stream,
+  keeps_limits, names_every_limit, names_reached_limits, raises_only_others, respects_ranks,
+  served_down_to, shares_in_proportion, total_at,
 }
 
 pub fn is_within_limits(network: Network, requests: [Request], plan: Plan) -> Bool {

@@ -1,4 +1,4 @@
-import ./bottlenecks { Bottleneck, Shortfall }
+import ./bottlenecks { Shortfall }
 import ./helpers { ask, canal, network_of, pump }
 
 const polder = network_of([10, 0, 0], [pump(0, 1, 6), canal(2, 0, 5)])
@@ -82,4 +82,17 @@ test "a bottleneck that's missing, or names a source with water left, is caught"
   good = blaming(1, [], [0])
   expect not are_limits_reached(polder, Plan { ..good, bottlenecks: [] })
   expect not are_limits_reached(network_of([11, 0, 0], polder.links), good)
+}
+
+test "a bottleneck that leaves out a link or a source is caught" {
+  expect are_limits_complete(polder, asked, blaming(0, [0], []))
+  expect are_limits_complete(polder, asked, blaming(1, [], [0]))
+  expect not are_limits_complete(polder, asked, blaming(each(0, 1), [], []))
+  expect not are_limits_complete(polder, asked, blaming(0, [], [0]))
+  expect not are_limits_complete(polder, asked, blaming(1, [0], []))
+}
+
+test "a bottleneck whose water goes to a lower rank is caught" {
+  bad = Plan { ..blaming(1, [], [0]), deliveries: [6, 3, 1], flows: [6, -3] }
+  expect not are_limits_complete(polder, asked, bad)
 }

@@ -109,6 +109,53 @@ pub spec fn is_reached(network: Network, plan: Plan, limit: Bottleneck) -> Bool 
     })
 }
 
+// No bottleneck leaves out a limit that holds its request back.
+pub spec fn names_every_limit(network: Network, requests: [Request], plan: Plan) -> Bool {
+  every shortfall in plan.shortfalls {
+    plan.bottlenecks.get(shortfall.bottleneck) is some(limit)
+      and holds_back(network, requests, plan, limit, shortfall.request)
+  }
+}
+
+// However far the other links and sources are raised, any plan that brings the request more has to
+// take water from its own rank or a higher one.
+pub spec fn holds_back(
+  network: Network,
+  requests: [Request],
+  plan: Plan,
+  limit: Bottleneck,
+  taker: Size,
+) -> Bool {
+  taker < requests.size and every wider: Network, rival: Plan {
+    if raises_only_others(network, wider, limit)
+        and keeps_limits(wider, requests, rival)
+        and conserves_water(wider, requests, rival)
+        and gain(plan, rival, taker) > 0 {
+      any giver, request in requests {
+        gain(plan, rival, giver) < 0 and request.rank <= requests[taker].rank
+      }
+    }
+  }
+}
+
+// The wider network has the same links and no new source, and raises none of the bottleneck's
+// limits.
+pub spec fn raises_only_others(network: Network, wider: Network, limit: Bottleneck) -> Bool {
+  wider.junctions.size == network.junctions.size
+    and wider.links.size == network.links.size
+    and (every at, link in network.links {
+      other = wider.links[at]
+      other.from == link.from
+        and other.to == link.to
+        and other.direction == link.direction
+        and (other.capacity <= link.capacity or not limit.links.has(at))
+    })
+    and (every at, junction in network.junctions {
+      wider.junctions[at].inflow <= junction.inflow
+        or ((junction.inflow > 0 or junction.is_source) and not limit.inflows.has(at))
+    })
+}
+
 // Some link carries water from the one junction to the other.
 pub spec fn sends_water(network: Network, plan: Plan, from: Int, to: Int) -> Bool {
   any at, link in network.links {

@@ -22,3 +22,154 @@ pub fn are_limits_reached(network: Network, plan: Plan) -> Bool {
 
   true
 }
+
+pub fn are_limits_complete(network: Network, requests: [Request], plan: Plan) -> Bool {
+  proved require is_valid_input(network, requests), names_reached_limits(network, plan)
+  proved require keeps_limits(network, requests, plan), conserves_water(network, requests, plan)
+  claim if result { names_every_limit(network, requests, plan) }
+
+  zoning = Zoning.of(network, requests, plan)
+  for number, takers in requests_by_bottleneck(plan) {
+    invariant every shortfall in plan.shortfalls {
+      if shortfall.bottleneck < number {
+        holds_back(
+          network,
+          requests,
+          plan,
+          plan.bottlenecks[shortfall.bottleneck],
+          shortfall.request,
+        )
+      }
+    }
+
+    if not zoning.accounts_for(network, requests, plan, plan.bottlenecks[number], takers) {
+      return false
+    }
+  }
+
+  true
+}
+
+fn requests_by_bottleneck(plan: Plan) -> List<List<Size>> {
+  claim result.size == plan.bottlenecks.size
+  claim every shortfall in plan.shortfalls {
+    shortfall.bottleneck < result.size and result[shortfall.bottleneck].has(shortfall.request)
+  }
+
+  var groups = List.filled(plan.bottlenecks.size, List<Size>())
+  for shortfall in plan.shortfalls { groups[shortfall.bottleneck].push(shortfall.request) }
+  groups
+}
+
+// Many bottlenecks' areas can overlap, so they're made of whole zones, whose inner links are only
+// looked at once. The proof holds however the junctions are divided into zones.
+type Zoning { zone_of: List<u32>, zones: List<Zone> }
+
+type Zone {
+  // Its links with other zones, apart from the empty pumps that lead out.
+  borders: List<Border> = [],
+  sources: List<Int> = [],
+  // The lowest priority that gets any water here.
+  last_rank: Int = Int.min_value(),
+}
+
+// A link between two zones, as seen from one of them. It's full if it can bring that one no more.
+type Border { link: Int, neighbor: Int, is_full: Bool }
+
+fn Zoning.of(network: Network, requests: [Request], plan: Plan) -> Zoning {
+  proved require is_valid_input(network, requests), keeps_limits(network, requests, plan)
+  claim is_sound_zoning(network, requests, plan, result)
+
+  components = network.open_ways(plan.flows).strongly_connected_components()
+  zone_of = components.labels
+  var zones = List.filled(components.count, Zone {})
+  for at, link in network.links {
+    (from, to) = (zone_of[link.from], zone_of[link.to])
+    if from == to { continue }
+
+    flow = plan.flows[at]
+    zones[to].borders.push(Border { link: at, neighbor: from, is_full: flow == link.capacity })
+    if flow != 0 or link.direction is :two_way {
+      is_full = flow == -link.back_capacity()
+      zones[from].borders.push(Border { link: at, neighbor: to, is_full })
+    }
+  }
+
+  for at, junction in network.junctions {
+    if junction.counts_as_source() { zones[zone_of[at]].sources.push(at) }
+  }
+
+  for at, request in requests {
+    edit zone = zones[zone_of[request.junction]]
+    if plan.deliveries[at] > 0 { zone.last_rank = max(zone.last_rank, request.rank) }
+  }
+
+  Zoning { zone_of, zones }
+}
+
+// Whether these requests lie in an area that has no supply but the bottleneck's links and inflows,
+// and where no lower rank is served.
+fn Zoning.accounts_for(
+  self,
+  network: Network,
+  requests: [Request],
+  plan: Plan,
+  limit: Bottleneck,
+  takers: [Size],
+) -> Bool {
+  proved require is_valid_input(network, requests), is_reached(network, plan, limit)
+  proved require keeps_limits(network, requests, plan), conserves_water(network, requests, plan)
+  proved require is_sound_zoning(network, requests, plan, self)
+  claim if result {
+    every taker in takers { holds_back(network, requests, plan, limit, taker) }
+  }
+
+  starts = takers.map(taker => Int(@zone_of[requests[taker].junction]))
+  area = graph.reachable(starts, zone => @zones[zone].feeders())
+  var last_rank = Int.min_value()
+  for zone in area {
+    invariant every done in area {
+      _rest.has(done)
+        or (0 <= done < @zones.size
+          and is_enclosed_zone(@zones[done], limit, area)
+          and @zones[done].last_rank <= last_rank)
+    }
+
+    if not @zones[zone].is_enclosed(limit, area) { return false }
+    last_rank = max(last_rank, @zones[zone].last_rank)
+  }
+
+  for at, taker in takers {
+    invariant every done in takers[..at] { holds_back(network, requests, plan, limit, done) }
+
+    request = requests[taker]
+    if not area.has(@zone_of[request.junction]) or request.rank < last_rank { return false }
+    proof enclosed_area_holds_back(network, requests, plan, self, limit, area, taker)
+  }
+
+  true
+}
+
+// Returns the zones that could send more water straight to this one. Nothing relies on this being
+// right, since the area that it leads to is checked.
+fn Zone.feeders(self) -> List<Int> {
+  @borders.filter_map(border => if border.is_full { none } else { border.neighbor })
+}
+
+// Whether the bottleneck names all of this zone's sources, and its links with what's outside the
+// area, which have to be full.
+fn Zone.is_enclosed(self, limit: Bottleneck, area: Set<Int>) -> Bool {
+  claim if result { is_enclosed_zone(self, limit, area) }
+
+  @sources.all(source => is_listed(limit.inflows, source))
+    and @borders.all(
+      border => area.has(border.neighbor)
+        or (border.is_full and is_listed(limit.links, border.link))
+    )
+}
+
+fn is_listed(ascending: [Int], position: Int) -> Bool {
+  claim if result { ascending.has(position) }
+
+  ascending.get(ascending.partition_point(other => other < position)) == position
+}

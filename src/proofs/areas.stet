@@ -80,8 +80,7 @@ proof fn sealed_area_gets_no_more(
   rival: Plan,
   area: [Bool],
 ) {
-  require is_valid_input(network, requests)
-  require keeps_limits(network, requests, plan), conserves_water(network, requests, plan)
+  require plan.intakes.size == network.junctions.size, conserves_water(network, requests, plan)
   require keeps_limits(network, requests, rival), conserves_water(network, requests, rival)
   require is_sealed(network, plan, area)
   claim used_in(area, requests, rival) <= used_in(area, requests, plan)
