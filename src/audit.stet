@@ -15,6 +15,7 @@ import ./plan {
   keeps_limits, names_every_limit, names_reached_limits, raises_only_others, respects_ranks,
   served_down_to, shares_in_proportion, total_at,
 }
+import ./position_set { PositionSet }
 
 pub fn is_within_limits(network: Network, requests: [Request], plan: Plan) -> Bool {
   claim result == keeps_limits(network, requests, plan)

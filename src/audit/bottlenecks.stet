@@ -29,6 +29,12 @@ pub fn are_limits_complete(network: Network, requests: [Request], plan: Plan) ->
   claim if result { names_every_limit(network, requests, plan) }
 
   zoning = Zoning.of(network, requests, plan)
+  var scope = Scope {
+    links: PositionSet(network.links.size),
+    inflows: PositionSet(network.junctions.size),
+    area: PositionSet(zoning.zones.size),
+  }
+
   for number, takers in requests_by_bottleneck(plan) {
     invariant every shortfall in plan.shortfalls {
       if shortfall.bottleneck < number {
@@ -42,7 +48,14 @@ pub fn are_limits_complete(network: Network, requests: [Request], plan: Plan) ->
       }
     }
 
-    if not zoning.accounts_for(network, requests, plan, plan.bottlenecks[number], takers) {
+    if not zoning.accounts_for(
+      network,
+      requests,
+      plan,
+      plan.bottlenecks[number],
+      takers,
+      edit scope,
+    ) {
       return false
     }
   }
@@ -107,6 +120,9 @@ fn Zoning.of(network: Network, requests: [Request], plan: Plan) -> Zoning {
   Zoning { zone_of, zones }
 }
 
+// The bottleneck that's being checked, and the zones in its area. One is reused for them all.
+type Scope { links: PositionSet, inflows: PositionSet, area: PositionSet }
+
 // Whether these requests lie in an area that has no supply but the bottleneck's links and inflows,
 // and where no lower rank is served.
 fn Zoning.accounts_for(
@@ -116,6 +132,7 @@ fn Zoning.accounts_for(
   plan: Plan,
   limit: Bottleneck,
   takers: [Size],
+  edit scope: Scope,
 ) -> Bool {
   proved require is_valid_input(network, requests), is_reached(network, plan, limit)
   proved require keeps_limits(network, requests, plan), conserves_water(network, requests, plan)
@@ -124,18 +141,21 @@ fn Zoning.accounts_for(
     every taker in takers { holds_back(network, requests, plan, limit, taker) }
   }
 
-  starts = takers.map(taker => Int(@zone_of[requests[taker].junction]))
-  area = graph.reachable(starts, zone => @zones[zone].feeders())
+  scope.links.refill(limit.links)
+  scope.inflows.refill(limit.inflows)
+  scope.area.refill(takers.map(taker => Int(@zone_of[requests[taker].junction])))
+  @extend_upstream(edit scope.area)
+
+  spec area = scope.area.members
   var last_rank = Int.min_value()
-  for zone in area {
-    invariant every done in area {
-      _rest.has(done)
-        or (0 <= done < @zones.size
-          and is_enclosed_zone(@zones[done], limit, area)
-          and @zones[done].last_rank <= last_rank)
+  for at, zone in scope.area.members {
+    invariant every done in area[..at] {
+      0 <= done < @zones.size
+        and is_enclosed_zone(@zones[done], limit, area)
+        and @zones[done].last_rank <= last_rank
     }
 
-    if not @zones[zone].is_enclosed(limit, area) { return false }
+    if not scope.encloses(@zones[zone]) { return false }
     last_rank = max(last_rank, @zones[zone].last_rank)
   }
 
@@ -143,33 +163,30 @@ fn Zoning.accounts_for(
     invariant every done in takers[..at] { holds_back(network, requests, plan, limit, done) }
 
     request = requests[taker]
-    if not area.has(@zone_of[request.junction]) or request.rank < last_rank { return false }
+    if not scope.area.has(@zone_of[request.junction]) or request.rank < last_rank { return false }
     proof enclosed_area_holds_back(network, requests, plan, self, limit, area, taker)
   }
 
   true
 }
 
-// Returns the zones that could send more water straight to this one. Nothing relies on this being
-// right, since the area that it leads to is checked.
-fn Zone.feeders(self) -> List<Int> {
-  @borders.filter_map(border => if border.is_full { none } else { border.neighbor })
+// Adds the zones that could send the area more water. Nothing relies on this being right, since the
+// area is then checked.
+fn Zoning.extend_upstream(self, edit area: PositionSet) {
+  var next = 0
+  while area.members.get(next) is some(zone) {
+    next += 1
+    for border in @zones[zone].borders {
+      if not border.is_full { area.add(border.neighbor) }
+    }
+  }
 }
 
 // Whether the bottleneck names all of this zone's sources, and its links with what's outside the
 // area, which have to be full.
-fn Zone.is_enclosed(self, limit: Bottleneck, area: Set<Int>) -> Bool {
-  claim if result { is_enclosed_zone(self, limit, area) }
-
-  @sources.all(source => is_listed(limit.inflows, source))
-    and @borders.all(
-      border => area.has(border.neighbor)
-        or (border.is_full and is_listed(limit.links, border.link))
+fn Scope.encloses(self, zone: Zone) -> Bool {
+  zone.sources.all(source => @inflows.has(source))
+    and zone.borders.all(
+      border => @area.has(border.neighbor) or (border.is_full and @links.has(border.link))
     )
-}
-
-fn is_listed(ascending: [Int], position: Int) -> Bool {
-  claim if result { ascending.has(position) }
-
-  ascending.get(ascending.partition_point(other => other < position)) == position
 }

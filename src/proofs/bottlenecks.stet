@@ -35,7 +35,7 @@ spec fn is_sound_zoning(network: Network, requests: [Request], plan: Plan, zonin
     })
 }
 
-spec fn is_enclosed_zone(zone: Zone, limit: Bottleneck, area: Set<Int>) -> Bool {
+spec fn is_enclosed_zone(zone: Zone, limit: Bottleneck, area: [Int]) -> Bool {
   (every source in zone.sources { limit.inflows.has(source) }) and every border in zone.borders {
     area.has(border.neighbor) or (border.is_full and limit.links.has(border.link))
   }
@@ -47,7 +47,7 @@ proof fn widening_elsewhere_gains_nothing(
   plan: Plan,
   zoning: Zoning,
   limit: Bottleneck,
-  area: Set<Int>,
+  area: [Int],
   taker: Size,
   wider: Network,
   rival: Plan,
@@ -82,7 +82,7 @@ proof fn enclosed_area_holds_back(
   plan: Plan,
   zoning: Zoning,
   limit: Bottleneck,
-  area: Set<Int>,
+  area: [Int],
   taker: Size,
 ) {
   require is_valid_input(network, requests), is_reached(network, plan, limit)
