@@ -159,9 +159,7 @@ fn Zoning.accounts_for(
     last_rank = max(last_rank, @zones[zone].last_rank)
   }
 
-  for at, taker in takers {
-    invariant every done in takers[..at] { holds_back(network, requests, plan, limit, done) }
-
+  for taker in takers {
     request = requests[taker]
     if not scope.area.has(@zone_of[request.junction]) or request.rank < last_rank { return false }
     proof enclosed_area_holds_back(network, requests, plan, self, limit, area, taker)
