@@ -20,6 +20,7 @@
 5. Requests of one rank get the same fraction of what they asked for, to within a unit, unless the
    canals can't bring the one that's worse off any more.
 6. Every shortfall names its bottleneck: the full links and used-up inflows that hold it back.
+   Raising others can't get the request more, except at the cost of its own rank or a higher one.
 
 ## Other rules
 - Each delivery is its exact share, rounded down or up. An odd unit that a canal can't carry goes to

@@ -57,20 +57,42 @@ take much longer, as when thousands of different bottlenecks each list thousands
 - The water entering each junction equals the water leaving or used there.
 - No link exceeds its capacity, no one-way link runs backward, and no more is drawn than flows in.
 - Nobody receives more than they requested, or less than nothing.
+- Water never comes back to a junction that it has left.
 - For each rank, no other plan could bring it and the higher ranks more water in all, even by
   leaving every lower rank dry.
+- Shares are in proportion, to within a unit. Any other plan that brings a request more takes water
+  from a higher rank, or from a peer that can't spare it. A peer can spare it if, with one unit
+  less, it would still get as large a fraction of its request as this one would with one unit more.
+- Every shortfall has a bottleneck. Its links are full, and its sources are used up.
+- No bottleneck leaves out a limit. However far you raise the other links and sources, the request
+  can only get more at the cost of its own rank or a higher one.
 
 The search that makes the plan isn't proved. If it made one that failed a check, the call would
 abort. It also aborts if memory runs out or a `direction` is neither of its two values, and may if
 there are over 2^29 links or junctions. To survive that, make the call inside `watershares_TRY`,
 and after a call has stopped, start a new `watershares_Heap`.
 
-**Proved.** A call that returns gives a problem in place of a plan exactly when an amount is
-negative, a junction doesn't exist, or the requests' total is too large.
+**Proved,** of any call that returns:
+- It gives a problem in place of a plan exactly when an amount is negative, a junction doesn't
+  exist, or the requests' total is too large. It names the first junction, link or request that's at
+  fault, in that order, and a problem that it really has.
+- The plan has one shortfall for each request that gets less than it asked for, in the requests'
+  order, with the amount that's missing.
 
 **Only tested:**
-- That every valid input gets a plan, and which problem is reported for an invalid one.
-- Proportional shares and their rounding, against a slow model on small networks, and by pairs of
-  requests on larger ones.
-- The shortfalls and bottlenecks, against a search of every set of junctions on small networks.
-- That no water runs in a circle.
+- That every valid input gets a plan, and how long that takes.
+- Who gets the odd units, against a slow model on networks of up to 6 junctions, and with amounts of
+  any size where no canal limits them.
+- That a bottleneck names the nearest limits and no others, since the checks would accept one that
+  also named a full link elsewhere. This is compared with a search of every set of junctions on
+  networks of up to 6, and with a plain search on up to 60. The second also covers a bottleneck's
+  `cause`, the order of its lists, and that no two are the same.
+- The words of `watershares_describe`.
+- From C: the example above, calls from several threads, and surviving a bad `direction` or a lack
+  of memory. The limit of 2^29 isn't tested.
+
+The rules are stated exactly in src/plan.stet, in `lists_shortfalls` (src/bottlenecks.stet) and in
+`is_first_problem` (src/network.stet). To run the proofs and tests:
+
+    stet prove --thorough
+    stet test --thorough --scripts
