@@ -29,3 +29,6 @@ message=$(dist/planner -1 2>&1) || status=$?
 
 compile large
 dist/large 100000
+
+compile long_canals
+dist/long_canals

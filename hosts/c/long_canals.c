@@ -1,0 +1,59 @@
+// Plans long canals whose answers are known. Each takes about a second, but would take minutes if
+// the work grew with the square of its length.
+#include "check.h"
+#include <sys/time.h>
+
+enum { JUNCTIONS = 100000, MOST_SECONDS = 30 };
+
+static watershares_Junction junctions[JUNCTIONS];
+static watershares_Link links[JUNCTIONS];
+static watershares_Request requests[JUNCTIONS];
+static size_t junction_count, link_count, request_count;
+
+static int64_t add_junction(int64_t inflow) {
+  CHECK(junction_count < JUNCTIONS);
+  junctions[junction_count] = (watershares_Junction){.inflow = inflow};
+  return junction_count++;
+}
+
+static void add_link(int64_t from, int64_t to, int64_t capacity) {
+  CHECK(link_count < JUNCTIONS);
+  links[link_count++] = (watershares_Link){.from = from, .to = to, .capacity = capacity};
+}
+
+static void add_request(int64_t junction, int64_t amount, int64_t rank) {
+  CHECK(request_count < JUNCTIONS);
+  requests[request_count++] =
+      (watershares_Request){.junction = junction, .amount = amount, .rank = rank};
+}
+
+// Plans what has been added, and starts a new network. If that takes too much of the processor's
+// time, a signal ends the program.
+static watershares_Plan plan_in_time(const char *name) {
+  fprintf(stderr, "Planning %s\n", name);
+  struct itimerval limit = {.it_value = {.tv_sec = MOST_SECONDS}};
+  CHECK(setitimer(ITIMER_VIRTUAL, &limit, NULL) == 0);
+
+  watershares_Network network = {.junctions = {.data = junctions, .size = junction_count},
+                                 .links = {.data = links, .size = link_count}};
+  watershares_PlanOrProblem result =
+      watershares_allocate(&network, (watershares_RequestSlice){requests, request_count});
+  CHECK(result.kind == watershares_PlanOrProblem_ok);
+  junction_count = link_count = request_count = 0;
+  return result.ok;
+}
+
+static void test_a_rank_for_each_well(void) {
+  for (int at = 0; at < JUNCTIONS; at++) {
+    add_request(add_junction(99999), 100000, at);
+    if (at > 0) add_link(at - 1, at, 0);
+  }
+
+  watershares_Plan plan = plan_in_time("wells that each fall just short, with a rank for each");
+  for (int at = 0; at < JUNCTIONS; at++) CHECK(plan.deliveries.data[at] == 99999);
+  watershares_drop_Plan(&plan);
+}
+
+int main(void) {
+  test_a_rank_for_each_well();
+}
