@@ -120,9 +120,74 @@ fn crowded_mesh(edit rng: random.Rng) -> Case {
   Case { network, requests: List.filled_by(count, at => ask(at, rng.between(0, 9))) }
 }
 
+type Trend = level | rising | falling
+
+fn Trend.at(self, stretch: Int, stretches: Int) -> Int {
+  match self {
+    :level => 1
+    :rising => stretch
+    :falling => stretches + 1 - stretch
+  }
+}
+
+fn one_of<T: Copy + Owned>(edit rng: random.Rng, choices: [T]) -> T {
+  choices[rng.below(choices.size)]
+}
+
+// Returns a river, and below it a drawn stretch of up to three junctions that's repeated many
+// times. Each rank and capacity stays level from one stretch to the next, or rises or falls.
+fn long_canal(edit rng: random.Rng, stretches: Int) -> Case {
+  width = rng.between(1, 3)
+  var inflows = List.filled(width * (stretches + 1), 0), requests: List<Request> = [ask(0, 10, -1)]
+  inflows[0] = one_of(edit rng, [10, 10 * stretches, unlimited])
+  for lane in 0..width {
+    inflow = if rng.chance(0.2) { one_of(edit rng, [10, 999_999]) } else { 0 }
+    amount = one_of(edit rng, [0, 10, 20, 1_000_000])
+    rank = one_of(edit rng, Trend.all)
+    for at in 1..=stretches {
+      inflows[at * width + lane] = inflow
+      requests.push(ask(at * width + lane, amount, rank.at(at, stretches)))
+    }
+  }
+
+  // The first link is the main canal. The others begin in the same stretch, or the one before.
+  var links = List<Link>()
+  for number in 0..rng.between(width, 2 * width) {
+    from = if number == 0 { -width } else { rng.between(-width, width - 1) }
+    to = if number == 0 { 0 } else { rng.below(width) }
+    size = one_of(edit rng, [0, 10, 10, unlimited])
+    trend = one_of(edit rng, Trend.all)
+    (is_two_way, is_reversed) = (rng.chance(0.2), number > 0 and rng.chance(0.2))
+    for at in 1..=stretches {
+      (a, b) = (at * width + from, at * width + to)
+      capacity = if size == unlimited { size } else { size * trend.at(at, stretches) }
+      link = if is_reversed { pump(b, a, capacity) } else { pump(a, b, capacity) }
+      links.push(if is_two_way { canal(a, b, capacity) } else { link })
+    }
+  }
+
+  Case { network: network_of(inflows, links), requests }
+}
+
+// Plans a long canal, and returns how many items the input and the plan's bottlenecks have.
+// test/growth.sh measures this.
+fn items_planned(seed: u64, stretches: Int) -> Int {
+  var rng = random.new(seed)
+  Case { network, requests } = long_canal(edit rng, stretches)
+  named =
+    allocate(network, requests).bottlenecks.sum(limit => limit.links.size + limit.inflows.size)
+  network.junctions.size + network.links.size + requests.size + named
+}
+
 fn case_of_each_kind(seed: u64) -> List<Case> {
   var rng = random.new(seed)
-  [random_case(edit rng), larger_case(edit rng), dry_delta(edit rng), crowded_mesh(edit rng)]
+  [
+    random_case(edit rng),
+    larger_case(edit rng),
+    dry_delta(edit rng),
+    crowded_mesh(edit rng),
+    long_canal(edit rng, 12),
+  ]
 }
 
 test "every shortfall is listed, with the bottleneck that a plain search finds" (seed: u64) {
