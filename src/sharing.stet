@@ -20,7 +20,18 @@ pub fn divide(network: Network, requests: [Request]) -> Division {
   while pending.pop() is some(basin) {
     level = basin.level()
     match routing.route(basin.links, basin.balances_at(level), level.parts()) {
-      :blocked(is_short) => pending.extend(basin.split(is_short, edit division.flows))
+      :blocked(is_short) => {
+        for side in basin.split(is_short, edit division.flows) {
+          // Each split might part just one rank from the rest, so a lopsided one is followed by one
+          // that halves the ranks.
+          is_lopsided = 4 * side.wants.size > 3 * basin.wants.size
+          if is_lopsided and side.middle_rank() is some(rank) {
+            pending.extend(side.split_before(rank, edit division))
+          } else {
+            pending.push(side)
+          }
+        }
+      }
       :routed(flows) => {
         for want in basin.wants { division.deliveries[want.request] += level.whole_units(want) }
         if level.parts() == 1 {
@@ -143,6 +154,34 @@ fn Basin.split(self, is_short: [Bool], edit flows: [Int]) -> [Basin; 2] {
     }
   }
 
+  sides
+}
+
+// Returns the first of the lower half of the basin's ranks, if it has more than one.
+fn Basin.middle_rank(self) -> Int? {
+  var ranks = @wants.map(want => want.rank)
+  ranks.dedup()
+  if ranks.size < 2 { none } else { ranks[ranks.size / 2] }
+}
+
+// Parts the junctions where the ranks before this one can all be served from those where they
+// can't. The first side delivers to those ranks now, and the second has no water for any others.
+fn Basin.split_before(self, rank: Int, edit division: Division) -> [Basin; 2] {
+  level: Level = :rationed(Ration { rank, share: 0, parts: 1 })
+  is_short = match routing.route(@links, @balances_at(level), level.parts()) {
+    :blocked(flags) => flags
+    :routed(_) => List.filled(@supplies.size, false)
+  }
+
+  var sides = @split(is_short, edit division.flows)
+  edit served = sides[0]
+  for want in served.wants {
+    division.deliveries[want.request] += level.whole_units(want)
+    served.supplies[want.junction] -= level.whole_units(want)
+  }
+
+  served.wants.retain(want => want.rank >= rank)
+  sides[1].wants.retain(want => want.rank < rank)
   sides
 }
 

@@ -49,6 +49,18 @@ test "a higher rank takes the long way round, if that leaves water for a lower o
     == Division { deliveries: [10, 10], flows: [0, 10, 10] }
 }
 
+test "halving the ranks settles the higher ones where it can, and drops the lower elsewhere" {
+  network = network_of([30, 0], [pump(0, 1, 10)])
+  basin = Basin.whole(network, [ask(0, 5, 1), ask(1, 25, 2), ask(1, 9, 3), ask(0, 25, 4)])
+  expect basin.middle_rank() == 3
+
+  var division = Division { deliveries: [0, 0, 0, 0], flows: [0] }
+  sides = basin.split_before(3, edit division)
+  expect division == Division { deliveries: [5, 0, 0, 0], flows: [10] }
+  expect sides.map(side => side.supplies) == [[15], [10]]
+  expect sides.map(side => side.wants.map(want => want.request)) == [[3], [1]]
+}
+
 test "the largest amounts are shared exactly" {
   half = unlimited / 2
   network = network_of([unlimited - 1, 0], [canal(0, 1, unlimited)])
