@@ -54,6 +54,25 @@ static void test_a_rank_for_each_well(void) {
   watershares_drop_Plan(&plan);
 }
 
+static void test_a_dry_canal_with_side_ditches(void) {
+  int64_t river = add_junction(10), last = river;
+  add_request(river, 10, 1);
+  while (junction_count + 2 <= JUNCTIONS) {
+    int64_t next = add_junction(0), ditch = add_junction(0);
+    add_link(last, next, 100);
+    add_link(ditch, next, 5);
+    add_request(next, 5, 2);
+    last = next;
+  }
+
+  watershares_Plan plan = plan_in_time("a dry canal that ditches drain into");
+  CHECK(plan.shortfalls.size == JUNCTIONS / 2 - 1 && plan.bottlenecks.size == 1);
+  const watershares_Bottleneck *limit = &plan.bottlenecks.data[0];
+  CHECK(limit->links.size == 0 && limit->inflows.size == 1 && limit->inflows.data[0] == river);
+  watershares_drop_Plan(&plan);
+}
+
 int main(void) {
   test_a_rank_for_each_well();
+  test_a_dry_canal_with_side_ditches();
 }
