@@ -4,7 +4,9 @@
 // could reach it, and none from elsewhere can. So its bottleneck is the links into its catchment,
 // which are all full, and the inflows inside, which are all used up if it falls short.
 import graph
+import ./catchment { Catchment }
 import ./network { Network, Request }
+import ./position_set { PositionSet }
 
 pub data Shortfall {
   // A position in the list of requests.
@@ -54,43 +56,38 @@ pub fn explain(
 ) -> (List<Shortfall>, List<Bottleneck>) {
   claim lists_shortfalls(requests, deliveries, result.0)
 
-  var survey = Survey.of(network, flows), shortfalls = List<Shortfall>()
+  var junctions = List<Int>()
+  for at, request in requests {
+    if deliveries[at] < request.amount { junctions.push(request.junction) }
+  }
+
+  (numbers, limits) = Survey.of(network, flows).bottlenecks_at(junctions)
+  var shortfalls = List<Shortfall>()
   for at, request in requests {
     missing = request.amount - deliveries[at]
     if missing > 0 {
-      shortfalls.push(Shortfall {
-        request: at,
-        missing,
-        bottleneck: survey.bottleneck_at(request.junction),
-      })
+      shortfalls.push(Shortfall { request: at, missing, bottleneck: numbers[shortfalls.size] })
     }
   }
 
-  (shortfalls, survey.numbers.keys())
+  (shortfalls, limits)
 }
 
 // A zone is a set of junctions that could all send each other water, and so have one catchment.
 type Zone {
   inflows: List<Int> = [],
-  // The links that lead here from other zones.
-  entrances: List<Entrance> = [],
-  // The other zones that could send water straight here.
+  // Its links with other zones that are full or closed. Only these can be part of a bottleneck.
+  borders: List<Border> = [],
+  // The other zones that could send water straight here, or by way of idle zones.
   feeders: List<Int> = [],
-  // Whether it has no source, and all its links with other zones are open and empty.
-  is_idle: Bool = true,
   // A zone upstream that's known to have the same bottleneck.
   same_as: Int? = none,
-  bottleneck: Size? = none,
 }
 
-type Entrance { link: Int, from_zone: Int }
+// A link that's full or closed, and the zones at its ends.
+type Border { link: Int, from: Int, to: Int, is_two_way: Bool }
 
-type Survey {
-  zone_of: List<u32>,
-  zones: List<Zone>,
-  // The bottlenecks found so far, each with its position.
-  numbers: Map<Bottleneck, Size> = Map(),
-}
+type Survey { zone_of: List<u32>, zones: List<Zone>, link_count: Size }
 
 fn Survey.of(network: Network, flows: [Int]) -> Survey {
   ways = network.open_ways(flows)
@@ -99,11 +96,7 @@ fn Survey.of(network: Network, flows: [Int]) -> Survey {
 
   var zones = List.filled(components.count, Zone {})
   for at, junction in network.junctions {
-    if junction.counts_as_source() {
-      zones[zone_of[at]].inflows.push(at)
-      zones[zone_of[at]].is_idle = false
-    }
-
+    if junction.counts_as_source() { zones[zone_of[at]].inflows.push(at) }
     for receiver in ways.successors(at) {
       if zone_of[receiver] != zone_of[at] { zones[zone_of[receiver]].feeders.push(zone_of[at]) }
     }
@@ -111,58 +104,84 @@ fn Survey.of(network: Network, flows: [Int]) -> Survey {
 
   for at, link in network.links {
     (from, to) = (zone_of[link.from], zone_of[link.to])
-    if from == to { continue }
-    if flows[at] != 0 or link.capacity == 0 {
-      zones[from].is_idle = false
-      zones[to].is_idle = false
-    }
+    if from == to or flows[at].abs() < link.capacity { continue }
 
-    zones[to].entrances.push(Entrance { link: at, from_zone: from })
-    if link.direction is :two_way {
-      zones[from].entrances.push(Entrance { link: at, from_zone: to })
-    }
+    border = Border { link: at, from, to, is_two_way: link.direction is :two_way }
+    zones[from].borders.push(border)
+    zones[to].borders.push(border)
   }
 
-  match_idle_zones(edit zones)
-  Survey { zone_of, zones }
+  skip_idle_zones(edit zones)
+  Survey { zone_of, zones, link_count: network.links.size }
 }
 
-// An idle zone adds no limit to those of its feeders, so if they share a bottleneck, it does too.
-// Without this, each junction along a dry canal would search all the way back up it.
-fn match_idle_zones(edit zones: [Zone]) {
+// A zone with no inflows or borders is idle, and adds no limit to those of its feeders. So if they
+// share a bottleneck, it does too, and can be left out of every catchment.
+fn skip_idle_zones(edit zones: [Zone]) {
   // A zone's feeders have higher numbers, so they come first.
   for at in reverse 0..zones.size {
-    if not zones[at].is_idle { continue }
-
     origins = zones[at].feeders.map(feeder => zones[feeder].same_as else feeder)
-    if origins.first() is some(origin) and origins.all(other => other == origin) {
-      zones[at].same_as = origin
+    edit zone = zones[at]
+    is_idle = zone.inflows.is_empty() and zone.borders.is_empty()
+    if is_idle and origins.first() is some(origin) and origins.all(other => other == origin) {
+      zone.same_as = origin
     }
+
+    zone.feeders = origins
   }
 }
 
-fn Survey.bottleneck_at(edit self, junction: Int) -> Size {
-  own_zone = Int(@zone_of[junction])
-  zone = @zones[own_zone].same_as else own_zone
-  if @zones[zone].bottleneck is some(known) { return known }
+// Returns the number of each junction's bottleneck, and the bottlenecks in the order that they
+// first come up.
+fn Survey.bottlenecks_at(self, junctions: [Int]) -> (List<Size>, List<Bottleneck>) {
+  goals = junctions.map(at => @zones[@zone_of[at]].same_as else Int(@zone_of[at]))
+  var catchment = Catchment(graph.Graph.of(@zones, (edit ways, zone) => ways.add_all(zone.feeders)))
+  places = catchment.tour()
 
-  number = @numbers.get_or_insert(@limits_of(zone), @numbers.size)
-  @zones[zone].bottleneck = number
-  number
-}
+  var limits = Limits { links: PositionSet(@link_count), inflows: PositionSet(@zone_of.size) }
+  var found = Map<Bottleneck, Size>(), found_at = List.filled(@zones.size, 0)
 
-fn Survey.limits_of(self, zone: Int) -> Bottleneck {
-  catchment = graph.reachable([zone], member => @zones[member].feeders)
-  var links = List<Int>(), inflows = List<Int>()
-  for member in catchment {
-    inflows.extend(@zones[member].inflows)
-    for entrance in @zones[member].entrances {
-      if not catchment.has(entrance.from_zone) { links.push(entrance.link) }
+  // A bottleneck may be long, so it's only listed and looked up again if its limits have changed.
+  var latest: Size? = none
+  for goal in goals.sorted_by(zone => places[zone]) {
+    for zone in catchment.move_to([goal]) {
+      if limits.update(catchment, zone, @zones[zone]) { latest = none }
     }
+
+    number = latest else found.get_or_insert(limits.bottleneck(), found.size)
+    found_at[goal] = number
+    latest = number
   }
 
-  links.sort()
-  inflows.sort()
+  in_order_of_use(goals.map(goal => found_at[goal]), found.keys())
+}
+
+// Numbers the bottlenecks afresh, so that their order doesn't depend on the tour.
+fn in_order_of_use(used: [Size], bottlenecks: [Bottleneck]) -> (List<Size>, List<Bottleneck>) {
+  var new_numbers = Map<Size, Size>()
+  numbers = used.map(number => new_numbers.get_or_insert(number, new_numbers.size))
+  (numbers, new_numbers.keys().map(number => bottlenecks[number]))
+}
+
+// The links into a catchment, and the sources inside it.
+type Limits { links: PositionSet, inflows: PositionSet }
+
+// Allows for a zone that has joined or left the catchment. Returns whether that changed anything.
+fn Limits.update(edit self, catchment: Catchment, number: Int, zone: Zone) -> Bool {
+  var has_changed = not zone.inflows.is_empty()
+  for source in zone.inflows { @inflows.put(source, catchment.has(number)) }
+  for border in zone.borders {
+    leads_in = catchment.has(border.from) != catchment.has(border.to)
+      and (catchment.has(border.to) or border.is_two_way)
+    if leads_in != @links.has(border.link) { has_changed = true }
+    @links.put(border.link, leads_in)
+  }
+
+  has_changed
+}
+
+fn Limits.bottleneck(self) -> Bottleneck {
+  (links, inflows) = (@links.members.sorted(), @inflows.members.sorted())
   Bottleneck { cause: cause_of(not links.is_empty(), not inflows.is_empty()), links, inflows }
 }
 

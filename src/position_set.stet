@@ -23,6 +23,22 @@ pub fn PositionSet.add(edit self, position: Int) {
   @members.push(position)
 }
 
+// Adds the position or takes it out.
+pub fn PositionSet.put(edit self, position: Int, is_member: Bool) {
+  claim @members.has(position) == is_member
+  claim every other: Int {
+    other == position or @members.has(other) == (old @members).has(other)
+  }
+
+  if is_member {
+    @add(position)
+  } else if @has(position) {
+    place = @places[position]
+    @places[@members[@members.size - 1]] = place
+    @members.swap_remove(place)
+  }
+}
+
 pub fn PositionSet.refill(edit self, positions: [Int]) {
   claim every member in @members { positions.has(member) }
 
