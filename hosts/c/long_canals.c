@@ -72,7 +72,27 @@ static void test_a_dry_canal_with_side_ditches(void) {
   watershares_drop_Plan(&plan);
 }
 
+static void test_a_canal_that_narrows(void) {
+  add_junction(INT64_MAX);
+  for (int at = 1; at < JUNCTIONS; at++) {
+    add_request(add_junction(0), 20, 1);
+    add_link(at - 1, at, 10 * (JUNCTIONS - at));
+  }
+
+  watershares_Plan plan = plan_in_time("a canal that narrows, and is full all the way");
+  CHECK(plan.shortfalls.size == JUNCTIONS - 1);
+  for (int at = 0; at < JUNCTIONS - 1; at++) {
+    const watershares_Bottleneck *limit =
+        &plan.bottlenecks.data[plan.shortfalls.data[at].bottleneck];
+    CHECK(plan.deliveries.data[at] == 10);
+    CHECK(limit->inflows.size == 0 && limit->links.size == 1 && limit->links.data[0] == at);
+  }
+
+  watershares_drop_Plan(&plan);
+}
+
 int main(void) {
   test_a_rank_for_each_well();
   test_a_dry_canal_with_side_ditches();
+  test_a_canal_that_narrows();
 }
