@@ -8,8 +8,10 @@ part proofs/ranks
 part proofs/shares
 
 import graph
+import sorted { SortedMap }
 import ./bottlenecks { Bottleneck }
-import ./network { Network, Request, is_valid_input }
+import ./catchment { Catchment }
+import ./network { Link, Network, Request, is_valid_input }
 import ./plan {
   Plan, can_spare, conserves_water, gain, has_no_circle, holds_back, is_reached, is_stream,
   keeps_limits, names_every_limit, names_reached_limits, raises_only_others, respects_ranks,

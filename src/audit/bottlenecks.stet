@@ -29,15 +29,16 @@ pub fn are_limits_complete(network: Network, requests: [Request], plan: Plan) ->
   claim if result { names_every_limit(network, requests, plan) }
 
   zoning = Zoning.of(network, requests, plan)
-  var scope = Scope {
-    links: PositionSet(network.links.size),
-    inflows: PositionSet(network.junctions.size),
-    area: PositionSet(zoning.zones.size),
-  }
+  var area = Area.empty(network, zoning), named = Limits.empty(network)
+  groups = requests_by_bottleneck(plan)
 
-  for number, takers in requests_by_bottleneck(plan) {
+  // The area follows the catchment, and nothing relies on that being right, since it's checked.
+  var catchment = Catchment(zoning.feeders(network, plan))
+  order = zoning.bottlenecks_along(catchment.tour(), requests, plan)
+  for at, number in order {
+    invariant is_sound_area(network, plan, zoning, area)
     invariant every shortfall in plan.shortfalls {
-      if shortfall.bottleneck < number {
+      if order[..at].has(shortfall.bottleneck) {
         holds_back(
           network,
           requests,
@@ -48,14 +49,15 @@ pub fn are_limits_complete(network: Network, requests: [Request], plan: Plan) ->
       }
     }
 
-    if not zoning.accounts_for(
-      network,
-      requests,
-      plan,
-      plan.bottlenecks[number],
-      takers,
-      edit scope,
-    ) {
+    (limit, takers) = (plan.bottlenecks[number], groups[number])
+    goals = takers.map(taker => Int(zoning.zone_of[requests[taker].junction]))
+    for zone in catchment.move_to(goals) {
+      invariant is_sound_area(network, plan, zoning, area)
+
+      area.put(network, requests, plan, zoning, zone, catchment.has(zone))
+    }
+
+    if not area.accounts_for(network, requests, plan, zoning, limit, takers, edit named) {
       return false
     }
   }
@@ -79,15 +81,12 @@ fn requests_by_bottleneck(plan: Plan) -> List<List<Size>> {
 type Zoning { zone_of: List<u32>, zones: List<Zone> }
 
 type Zone {
-  // Its links with other zones, apart from the empty pumps that lead out.
-  borders: List<Border> = [],
+  // Its links with other zones.
+  borders: List<Int> = [],
   sources: List<Int> = [],
   // The lowest priority that gets any water here.
   last_rank: Int = Int.min_value(),
 }
-
-// A link between two zones, as seen from one of them. It's full if it can bring that one no more.
-type Border { link: Int, neighbor: Int, is_full: Bool }
 
 fn Zoning.of(network: Network, requests: [Request], plan: Plan) -> Zoning {
   proved require is_valid_input(network, requests), keeps_limits(network, requests, plan)
@@ -100,12 +99,8 @@ fn Zoning.of(network: Network, requests: [Request], plan: Plan) -> Zoning {
     (from, to) = (zone_of[link.from], zone_of[link.to])
     if from == to { continue }
 
-    flow = plan.flows[at]
-    zones[to].borders.push(Border { link: at, neighbor: from, is_full: flow == link.capacity })
-    if flow != 0 or link.direction is :two_way {
-      is_full = flow == -link.back_capacity()
-      zones[from].borders.push(Border { link: at, neighbor: to, is_full })
-    }
+    zones[from].borders.push(at)
+    zones[to].borders.push(at)
   }
 
   for at, junction in network.junctions {
@@ -120,71 +115,133 @@ fn Zoning.of(network: Network, requests: [Request], plan: Plan) -> Zoning {
   Zoning { zone_of, zones }
 }
 
-// The bottleneck that's being checked, and the zones in its area. One is reused for them all.
-type Scope { links: PositionSet, inflows: PositionSet, area: PositionSet }
+// Returns a graph with an edge from each zone to each that could send water straight to it.
+fn Zoning.feeders(self, network: Network, plan: Plan) -> graph.Graph {
+  graph.Graph.filled_by(@zones.size, (edit feeders, zone) => {
+    for at in @zones[zone].borders {
+      link = network.links[at]
+      (from, to) = (@zone_of[link.from], @zone_of[link.to])
+      if to == zone and plan.flows[at] < link.capacity { feeders.add(from) }
+      if from == zone and plan.flows[at] > -link.back_capacity() { feeders.add(to) }
+    }
+  })
+}
 
-// Whether these requests lie in an area that has no supply but the bottleneck's links and inflows,
-// and where no lower rank is served.
-fn Zoning.accounts_for(
+// Returns the bottlenecks' numbers, in the order of their requests' places on a tour of the zones.
+fn Zoning.bottlenecks_along(self, places: [Int], requests: [Request], plan: Plan) -> List<Int> {
+  claim every number in 0..plan.bottlenecks.size { result.has(number) }
+
+  var turns = List.filled(plan.bottlenecks.size, 0)
+  for shortfall in plan.shortfalls {
+    turns[shortfall.bottleneck] = places[@zone_of[requests[shortfall.request].junction]]
+  }
+
+  List.filled_by(plan.bottlenecks.size, number => number).sorted_by(number => turns[number])
+}
+
+// Some links and sources, in sets that are reused for every bottleneck.
+type Limits { links: PositionSet, inflows: PositionSet }
+
+fn Limits.empty(network: Network) -> Limits {
+  Limits { links: PositionSet(network.links.size), inflows: PositionSet(network.junctions.size) }
+}
+
+// Some zones, with all that the check needs to know of them.
+type Area {
+  has_zone: List<Bool>,
+  // The links across its edge, apart from the empty pumps that lead out, and the sources inside.
+  limits: Limits,
+  // The last rank and the number of each zone that gets water.
+  last_ranks: SortedMap<(Int, Int), ()> = SortedMap(),
+}
+
+fn Area.empty(network: Network, zoning: Zoning) -> Area {
+  Area { has_zone: List.filled(zoning.zones.size, false), limits: Limits.empty(network) }
+}
+
+fn Area.has(self, zoning: Zoning, junction: Int) -> Bool { @has_zone[zoning.zone_of[junction]] }
+
+// Adds a zone or takes it out.
+fn Area.put(
+  edit self,
+  network: Network,
+  requests: [Request],
+  plan: Plan,
+  zoning: Zoning,
+  number: Int,
+  is_inside: Bool,
+) {
+  proved require is_sound_zoning(network, requests, plan, zoning)
+  proved require is_sound_area(network, plan, zoning, self)
+  claim is_sound_area(network, plan, zoning, self)
+
+  zone = zoning.zones[number]
+  @has_zone[number] = is_inside
+  for done, at in zone.borders {
+    invariant every other in 0..network.links.size {
+      lists_link(network, plan, zoning, self, other) or zone.borders[done..].has(other)
+    }
+
+    link = network.links[at]
+    (has_from, has_to) = (@has(zoning, link.from), @has(zoning, link.to))
+    @limits.links.put(
+      at,
+      has_from != has_to and (has_to or plan.flows[at] != 0 or link.direction is :two_way),
+    )
+  }
+
+  for done, source in zone.sources {
+    invariant every other in 0..network.junctions.size {
+      lists_source(network, zoning, self, other) or zone.sources[done..].has(other)
+    }
+
+    @limits.inflows.put(source, @has(zoning, source))
+  }
+
+  if zone.last_rank > Int.min_value() {
+    entry = (zone.last_rank, number)
+    _ = if is_inside { @last_ranks.put(entry, ()) } else { @last_ranks.remove(entry) }
+  }
+}
+
+// Whether these requests lie in the area, it has no supply but the bottleneck's links and inflows,
+// and no lower rank is served there.
+fn Area.accounts_for(
   self,
   network: Network,
   requests: [Request],
   plan: Plan,
+  zoning: Zoning,
   limit: Bottleneck,
   takers: [Size],
-  edit scope: Scope,
+  edit named: Limits,
 ) -> Bool {
   proved require is_valid_input(network, requests), is_reached(network, plan, limit)
   proved require keeps_limits(network, requests, plan), conserves_water(network, requests, plan)
-  proved require is_sound_zoning(network, requests, plan, self)
+  proved require is_sound_zoning(network, requests, plan, zoning),
+    is_sound_area(network, plan, zoning, self)
   claim if result {
     every taker in takers { holds_back(network, requests, plan, limit, taker) }
   }
 
-  scope.links.refill(limit.links)
-  scope.inflows.refill(limit.inflows)
-  scope.area.refill(takers.map(taker => Int(@zone_of[requests[taker].junction])))
-  @extend_upstream(edit scope.area)
-
-  spec area = scope.area.members
-  var last_rank = Int.min_value()
-  for at, zone in scope.area.members {
-    invariant every done in area[..at] {
-      0 <= done < @zones.size
-        and is_enclosed_zone(@zones[done], limit, area)
-        and @zones[done].last_rank <= last_rank
-    }
-
-    if not scope.encloses(@zones[zone]) { return false }
-    last_rank = max(last_rank, @zones[zone].last_rank)
+  named.links.refill(limit.links)
+  named.inflows.refill(limit.inflows)
+  if not @limits.inflows.members.all(source => named.inflows.has(source)) { return false }
+  for at in @limits.links.members {
+    link = network.links[at]
+    full = if @has(zoning, link.to) { link.capacity } else { -link.back_capacity() }
+    if plan.flows[at] != full or not named.links.has(at) { return false }
   }
 
+  last_rank = @last_ranks.last()?.key.0 else Int.min_value()
+  spec inside = range_list(0, network.junctions.size).map(at => is_in_area(zoning, self, at))
+  prove encloses(network, plan, limit, inside)
+  prove serves_none_below(last_rank, requests, plan, inside)
   for taker in takers {
     request = requests[taker]
-    if not scope.area.has(@zone_of[request.junction]) or request.rank < last_rank { return false }
-    proof enclosed_area_holds_back(network, requests, plan, self, limit, area, taker)
+    if not @has(zoning, request.junction) or request.rank < last_rank { return false }
+    proof enclosed_area_holds_back(network, requests, plan, limit, inside, taker)
   }
 
   true
-}
-
-// Adds the zones that could send the area more water. Nothing relies on this being right, since the
-// area is then checked.
-fn Zoning.extend_upstream(self, edit area: PositionSet) {
-  var next = 0
-  while area.members.get(next) is some(zone) {
-    next += 1
-    for border in @zones[zone].borders {
-      if not border.is_full { area.add(border.neighbor) }
-    }
-  }
-}
-
-// Whether the bottleneck names all of this zone's sources, and its links with what's outside the
-// area, which have to be full.
-fn Scope.encloses(self, zone: Zone) -> Bool {
-  zone.sources.all(source => @inflows.has(source))
-    and zone.borders.all(
-      border => @area.has(border.neighbor) or (border.is_full and @links.has(border.link))
-    )
 }

@@ -7,22 +7,14 @@ part of audit
 
 spec fn zone_at(zoning: Zoning, junction: Int) -> Int { zoning.zone_of.get(junction) else -1 }
 
-// The zone at the one end of a link has a border with the zone at the other.
-spec fn has_border(zoning: Zoning, link: Int, end: Int, other_end: Int, is_full: Bool) -> Bool {
-  zoning.zones.get(zone_at(zoning, end)) is some(zone) and any border in zone.borders {
-    border.link == link
-      and border.neighbor == zone_at(zoning, other_end)
-      and border.is_full == is_full
-  }
+spec fn has_border(zoning: Zoning, end: Int, link: Int) -> Bool {
+  zoning.zones.get(zone_at(zoning, end)) is some(zone) and zone.borders.has(link)
 }
 
 spec fn is_sound_zoning(network: Network, requests: [Request], plan: Plan, zoning: Zoning) -> Bool {
   (every at, link in network.links {
-    flow = plan.flows.get(at) else 0
     zone_at(zoning, link.from) == zone_at(zoning, link.to)
-      or (has_border(zoning, at, link.to, link.from, flow == link.capacity)
-        and ((flow == 0 and link.direction is :one_way)
-          or has_border(zoning, at, link.from, link.to, flow == -link.back_capacity())))
+      or (has_border(zoning, link.from, at) and has_border(zoning, link.to, at))
   })
     and (every at, junction in network.junctions {
       not junction.counts_as_source()
@@ -35,9 +27,63 @@ spec fn is_sound_zoning(network: Network, requests: [Request], plan: Plan, zonin
     })
 }
 
-spec fn is_enclosed_zone(zone: Zone, limit: Bottleneck, area: [Int]) -> Bool {
-  (every source in zone.sources { limit.inflows.has(source) }) and every border in zone.borders {
-    area.has(border.neighbor) or (border.is_full and limit.links.has(border.link))
+spec fn is_in_area(zoning: Zoning, area: Area, junction: Int) -> Bool {
+  is_in(area.has_zone, zone_at(zoning, junction))
+}
+
+// The link crosses the edge of an area, and isn't an empty pump that leads out.
+spec fn crosses(link: Link, flow: Int, has_from: Bool, has_to: Bool) -> Bool {
+  has_from != has_to and (has_to or flow != 0 or link.direction is :two_way)
+}
+
+spec fn lists_link(network: Network, plan: Plan, zoning: Zoning, area: Area, at: Int) -> Bool {
+  link = network.links.get(at) else return true
+  (has_from, has_to) = (is_in_area(zoning, area, link.from), is_in_area(zoning, area, link.to))
+  area.limits.links.members.has(at)
+    or not crosses(link, plan.flows.get(at) else 0, has_from, has_to)
+}
+
+spec fn lists_source(network: Network, zoning: Zoning, area: Area, at: Int) -> Bool {
+  junction = network.junctions.get(at) else return true
+  area.limits.inflows.members.has(at)
+    or not (junction.counts_as_source() and is_in_area(zoning, area, at))
+}
+
+spec fn lists_ranks(zoning: Zoning, area: Area) -> Bool {
+  area.last_ranks.is_valid() and every number, zone in zoning.zones {
+    if is_in(area.has_zone, number) and zone.last_rank > Int.min_value() {
+      any entry in area.last_ranks.entries() { entry.key == (zone.last_rank, number) }
+    }
+  }
+}
+
+// The area lists every link that crosses its edge, every source inside, and its zones' last ranks.
+spec fn is_sound_area(network: Network, plan: Plan, zoning: Zoning, area: Area) -> Bool {
+  (every at in 0..network.links.size { lists_link(network, plan, zoning, area, at) })
+    and (every at in 0..network.junctions.size { lists_source(network, zoning, area, at) })
+    and lists_ranks(zoning, area)
+}
+
+// The bottleneck names every source inside, and every link that crosses the edge, which is full.
+spec fn encloses(network: Network, plan: Plan, limit: Bottleneck, inside: [Bool]) -> Bool {
+  inside.size == network.junctions.size
+    and (every at, link in network.links {
+      flow = plan.flows.get(at) else 0
+      if crosses(link, flow, is_in(inside, link.from), is_in(inside, link.to)) {
+        limit.links.has(at)
+          and flow == if is_in(inside, link.to) { link.capacity } else { -link.back_capacity() }
+      }
+    })
+    and (every at, junction in network.junctions {
+      if junction.counts_as_source() and is_in(inside, at) { limit.inflows.has(at) }
+    })
+}
+
+spec fn serves_none_below(rank: Int, requests: [Request], plan: Plan, inside: [Bool]) -> Bool {
+  every at, request in requests {
+    if is_in(inside, request.junction) and (plan.deliveries.get(at) else 0) > 0 {
+      request.rank <= rank
+    }
   }
 }
 
@@ -45,33 +91,27 @@ proof fn widening_elsewhere_gains_nothing(
   network: Network,
   requests: [Request],
   plan: Plan,
-  zoning: Zoning,
   limit: Bottleneck,
-  area: [Int],
+  inside: [Bool],
   taker: Size,
   wider: Network,
   rival: Plan,
 ) {
   require is_valid_input(network, requests), is_reached(network, plan, limit)
   require keeps_limits(network, requests, plan), conserves_water(network, requests, plan)
-  require is_sound_zoning(network, requests, plan, zoning)
-  require taker < requests.size, area.has(zone_at(zoning, requests[taker].junction))
-  require every zone in area {
-    0 <= zone < zoning.zones.size
-      and is_enclosed_zone(zoning.zones[zone], limit, area)
-      and zoning.zones[zone].last_rank <= requests[taker].rank
-  }
-
+  require taker < requests.size, is_in(inside, requests[taker].junction)
+  require encloses(network, plan, limit, inside)
+  require serves_none_below(requests[taker].rank, requests, plan, inside)
   require raises_only_others(network, wider, limit), gain(plan, rival, taker) > 0
   require keeps_limits(wider, requests, rival), conserves_water(wider, requests, rival)
   claim any giver, request in requests {
     gain(plan, rival, giver) < 0 and request.rank <= requests[taker].rank
   }
 
-  inside = range_list(0, network.junctions.size).map(at => area.has(zone_at(zoning, at)))
   prove wider.links.map(link => link.to) == network.links.map(link => link.to)
   prove wider.links.map(link => link.from) == network.links.map(link => link.from)
   prove is_sealed(wider, plan, inside)
+
   sealed_area_gets_no_more(wider, requests, plan, rival, inside)
   gain_has_a_cost(requests, plan, rival, inside, taker)
 }
@@ -80,21 +120,15 @@ proof fn enclosed_area_holds_back(
   network: Network,
   requests: [Request],
   plan: Plan,
-  zoning: Zoning,
   limit: Bottleneck,
-  area: [Int],
+  inside: [Bool],
   taker: Size,
 ) {
   require is_valid_input(network, requests), is_reached(network, plan, limit)
   require keeps_limits(network, requests, plan), conserves_water(network, requests, plan)
-  require is_sound_zoning(network, requests, plan, zoning)
-  require taker < requests.size, area.has(zone_at(zoning, requests[taker].junction))
-  require every zone in area {
-    0 <= zone < zoning.zones.size
-      and is_enclosed_zone(zoning.zones[zone], limit, area)
-      and zoning.zones[zone].last_rank <= requests[taker].rank
-  }
-
+  require taker < requests.size, is_in(inside, requests[taker].junction)
+  require encloses(network, plan, limit, inside)
+  require serves_none_below(requests[taker].rank, requests, plan, inside)
   claim holds_back(network, requests, plan, limit, taker)
 
   prove every wider: Network, rival: Plan {
@@ -107,8 +141,6 @@ proof fn enclosed_area_holds_back(
       }
     }
   } by {
-    widening_elsewhere_gains_nothing(
-      network, requests, plan, zoning, limit, area, taker, wider, rival,
-    )
+    widening_elsewhere_gains_nothing(network, requests, plan, limit, inside, taker, wider, rival)
   }
 }
