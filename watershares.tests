@@ -166,6 +166,15 @@ fn long_canal(edit rng: random.Rng, stretches: Int) -> Case {
     }
   }
 
+  // The first junctions may also be hubs, with an outlet to every stretch or to every other one.
+  for hub in 0..rng.between(0, width) {
+    (lane, spacing) = (rng.below(width), rng.between(1, 2))
+    capacity = one_of(edit rng, [0, 10, unlimited])
+    for at in 1..=stretches / spacing {
+      links.push(pump(hub, at * spacing * width + lane, capacity))
+    }
+  }
+
   Case { network: network_of(inflows, links), requests }
 }
 

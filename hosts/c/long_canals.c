@@ -1,12 +1,12 @@
-// Plans long canals whose answers are known. Each takes about a second, but would take minutes if
-// the work grew with the square of its length.
+// Plans long canals whose answers are known. Each takes under a second, but would take far longer if
+// the work grew with the square of its size.
 #include "check.h"
 #include <sys/time.h>
 
-enum { JUNCTIONS = 100000, MOST_SECONDS = 30 };
+enum { JUNCTIONS = 100000, LINKS = 2 * JUNCTIONS, MOST_SECONDS = 10 };
 
 static watershares_Junction junctions[JUNCTIONS];
-static watershares_Link links[JUNCTIONS];
+static watershares_Link links[LINKS];
 static watershares_Request requests[JUNCTIONS];
 static size_t junction_count, link_count, request_count;
 
@@ -17,7 +17,7 @@ static int64_t add_junction(int64_t inflow) {
 }
 
 static void add_link(int64_t from, int64_t to, int64_t capacity) {
-  CHECK(link_count < JUNCTIONS);
+  CHECK(link_count < LINKS);
   links[link_count++] = (watershares_Link){.from = from, .to = to, .capacity = capacity};
 }
 
@@ -91,8 +91,32 @@ static void test_a_canal_that_narrows(void) {
   watershares_drop_Plan(&plan);
 }
 
+static void test_dry_rivers_with_many_outlets(void) {
+  int64_t north = add_junction(10), south = add_junction(10);
+  add_request(north, 10, 1);
+  add_request(south, 10, 1);
+  for (int at = 0; junction_count + 2 <= JUNCTIONS; at++) {
+    int64_t polder = add_junction(2), fallow = add_junction(0);
+    add_link(north, polder, 9);
+    if (at % 2) add_link(south, polder, 9);
+    add_link(south, fallow, 0);
+    add_request(polder, 5, 2);
+  }
+
+  watershares_Plan plan = plan_in_time("two dry rivers, with many polders that each have a well");
+  CHECK(plan.shortfalls.size == JUNCTIONS / 2 - 1);
+  for (size_t at = 0; at < plan.shortfalls.size; at++) {
+    watershares_Shortfall shortfall = plan.shortfalls.data[at];
+    const watershares_Bottleneck *limit = &plan.bottlenecks.data[shortfall.bottleneck];
+    CHECK(shortfall.missing == 3 && limit->links.size == 0 && limit->inflows.size == 2 + at % 2);
+  }
+
+  watershares_drop_Plan(&plan);
+}
+
 int main(void) {
   test_a_rank_for_each_well();
   test_a_dry_canal_with_side_ditches();
   test_a_canal_that_narrows();
+  test_dry_rivers_with_many_outlets();
 }
