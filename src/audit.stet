@@ -18,6 +18,7 @@ import ./plan {
   served_down_to, shares_in_proportion, total_at,
 }
 import ./position_set { PositionSet }
+import ./watchlist { Watchlist }
 
 pub fn is_within_limits(network: Network, requests: [Request], plan: Plan) -> Bool {
   claim result == keeps_limits(network, requests, plan)

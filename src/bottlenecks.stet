@@ -5,8 +5,9 @@
 // which are all full, and the inflows inside, which are all used up if it falls short.
 import graph
 import ./catchment { Catchment }
-import ./network { Network, Request }
+import ./network { Link, Network, Request }
 import ./position_set { PositionSet }
+import ./watchlist { Watchlist }
 
 pub data Shortfall {
   // A position in the list of requests.
@@ -76,18 +77,17 @@ pub fn explain(
 // A zone is a set of junctions that could all send each other water, and so have one catchment.
 type Zone {
   inflows: List<Int> = [],
-  // Its links with other zones that are full or closed. Only these can be part of a bottleneck.
-  borders: List<Border> = [],
+  // Its links with other zones that are full or closed, apart from the closed pumps that lead out.
+  borders: List<Int> = [],
+  // Whether a closed pump leads out.
+  has_closed_pump: Bool = false,
   // The other zones that could send water straight here, or by way of idle zones.
   feeders: List<Int> = [],
   // A zone upstream that's known to have the same bottleneck.
   same_as: Int? = none,
 }
 
-// A link that's full or closed, and the zones at its ends.
-type Border { link: Int, from: Int, to: Int, is_two_way: Bool }
-
-type Survey { zone_of: List<u32>, zones: List<Zone>, link_count: Size }
+type Survey { links: [Link], zone_of: List<u32>, zones: List<Zone> }
 
 fn Survey.of(network: Network, flows: [Int]) -> Survey {
   ways = network.open_ways(flows)
@@ -106,23 +106,28 @@ fn Survey.of(network: Network, flows: [Int]) -> Survey {
     (from, to) = (zone_of[link.from], zone_of[link.to])
     if from == to or flows[at].abs() < link.capacity { continue }
 
-    border = Border { link: at, from, to, is_two_way: link.direction is :two_way }
-    zones[from].borders.push(border)
-    zones[to].borders.push(border)
+    zones[to].borders.push(at)
+    if is_closed_pump(link) {
+      zones[from].has_closed_pump = true
+    } else {
+      zones[from].borders.push(at)
+    }
   }
 
   skip_idle_zones(edit zones)
-  Survey { zone_of, zones, link_count: network.links.size }
+  Survey { links: network.links, zone_of, zones }
 }
 
-// A zone with no inflows or borders is idle, and adds no limit to those of its feeders. So if they
-// share a bottleneck, it does too, and can be left out of every catchment.
+fn is_closed_pump(link: Link) -> Bool { link.direction is :one_way and link.capacity == 0 }
+
+// A zone with no inflows and no full or closed links is idle, and adds no limit to those of its
+// feeders. So if they share a bottleneck, it does too, and can be left out of every catchment.
 fn skip_idle_zones(edit zones: [Zone]) {
   // A zone's feeders have higher numbers, so they come first.
   for at in reverse 0..zones.size {
     origins = zones[at].feeders.map(feeder => zones[feeder].same_as else feeder)
     edit zone = zones[at]
-    is_idle = zone.inflows.is_empty() and zone.borders.is_empty()
+    is_idle = zone.inflows.is_empty() and zone.borders.is_empty() and not zone.has_closed_pump
     if is_idle and origins.first() is some(origin) and origins.all(other => other == origin) {
       zone.same_as = origin
     }
@@ -138,14 +143,19 @@ fn Survey.bottlenecks_at(self, junctions: [Int]) -> (List<Size>, List<Bottleneck
   var catchment = Catchment(graph.Graph.of(@zones, (edit ways, zone) => ways.add_all(zone.feeders)))
   places = catchment.tour()
 
-  var limits = Limits { links: PositionSet(@link_count), inflows: PositionSet(@zone_of.size) }
+  var limits = Limits {
+    links: PositionSet(@links.size),
+    inflows: PositionSet(@zone_of.size),
+    closed_pumps: Watchlist(@zones.size, @links.size),
+  }
+
   var found = Map<Bottleneck, Size>(), found_at = List.filled(@zones.size, 0)
 
   // A bottleneck may be long, so it's only listed and looked up again if its limits have changed.
   var latest: Size? = none
   for goal in goals.sorted_by(zone => places[zone]) {
     for zone in catchment.move_to([goal]) {
-      if limits.update(catchment, zone, @zones[zone]) { latest = none }
+      if limits.update(self, catchment, zone) { latest = none }
     }
 
     number = latest else found.get_or_insert(limits.bottleneck(), found.size)
@@ -164,17 +174,25 @@ fn in_order_of_use(used: [Size], bottlenecks: [Bottleneck]) -> (List<Size>, List
 }
 
 // The links into a catchment, and the sources inside it.
-type Limits { links: PositionSet, inflows: PositionSet }
+type Limits { links: PositionSet, inflows: PositionSet, closed_pumps: Watchlist }
 
 // Allows for a zone that has joined or left the catchment. Returns whether that changed anything.
-fn Limits.update(edit self, catchment: Catchment, number: Int, zone: Zone) -> Bool {
+fn Limits.update(edit self, survey: Survey, catchment: Catchment, number: Int) -> Bool {
+  zone = survey.zones[number]
   var has_changed = not zone.inflows.is_empty()
   for source in zone.inflows { @inflows.put(source, catchment.has(number)) }
-  for border in zone.borders {
-    leads_in = catchment.has(border.from) != catchment.has(border.to)
-      and (catchment.has(border.to) or border.is_two_way)
-    if leads_in != @links.has(border.link) { has_changed = true }
-    @links.put(border.link, leads_in)
+
+  var borders = @closed_pumps.take_all(number)
+  borders.extend(zone.borders)
+  for at in borders {
+    link = survey.links[at]
+    (from, to) = (survey.zone_of[link.from], survey.zone_of[link.to])
+    if catchment.has(to) and is_closed_pump(link) { @closed_pumps.add(from, at) }
+
+    leads_in =
+      catchment.has(from) != catchment.has(to) and (catchment.has(to) or link.direction is :two_way)
+    if leads_in != @links.has(at) { has_changed = true }
+    @links.put(at, leads_in)
   }
 
   has_changed

@@ -81,7 +81,7 @@ fn requests_by_bottleneck(plan: Plan) -> List<List<Size>> {
 type Zoning { zone_of: List<u32>, zones: List<Zone> }
 
 type Zone {
-  // Its links with other zones.
+  // Its links with other zones, apart from the empty pumps that lead out.
   borders: List<Int> = [],
   sources: List<Int> = [],
   // The lowest priority that gets any water here.
@@ -99,8 +99,8 @@ fn Zoning.of(network: Network, requests: [Request], plan: Plan) -> Zoning {
     (from, to) = (zone_of[link.from], zone_of[link.to])
     if from == to { continue }
 
-    zones[from].borders.push(at)
     zones[to].borders.push(at)
+    if not is_empty_pump(link, plan.flows[at]) { zones[from].borders.push(at) }
   }
 
   for at, junction in network.junctions {
@@ -114,6 +114,8 @@ fn Zoning.of(network: Network, requests: [Request], plan: Plan) -> Zoning {
 
   Zoning { zone_of, zones }
 }
+
+fn is_empty_pump(link: Link, flow: Int) -> Bool { link.direction is :one_way and flow == 0 }
 
 // Returns a graph with an edge from each zone to each that could send water straight to it.
 fn Zoning.feeders(self, network: Network, plan: Plan) -> graph.Graph {
@@ -151,12 +153,17 @@ type Area {
   has_zone: List<Bool>,
   // The links across its edge, apart from the empty pumps that lead out, and the sources inside.
   limits: Limits,
+  empty_pumps: Watchlist,
   // The last rank and the number of each zone that gets water.
   last_ranks: SortedMap<(Int, Int), ()> = SortedMap(),
 }
 
 fn Area.empty(network: Network, zoning: Zoning) -> Area {
-  Area { has_zone: List.filled(zoning.zones.size, false), limits: Limits.empty(network) }
+  Area {
+    has_zone: List.filled(zoning.zones.size, false),
+    limits: Limits.empty(network),
+    empty_pumps: Watchlist(zoning.zones.size, network.links.size),
+  }
 }
 
 fn Area.has(self, zoning: Zoning, junction: Int) -> Bool { @has_zone[zoning.zone_of[junction]] }
@@ -177,17 +184,18 @@ fn Area.put(
 
   zone = zoning.zones[number]
   @has_zone[number] = is_inside
-  for done, at in zone.borders {
+  var borders = @empty_pumps.take_all(number)
+  borders.extend(zone.borders)
+  for done, at in borders {
     invariant every other in 0..network.links.size {
-      lists_link(network, plan, zoning, self, other) or zone.borders[done..].has(other)
+      lists_link(network, plan, zoning, self, other) or borders[done..].has(other)
     }
 
     link = network.links[at]
     (has_from, has_to) = (@has(zoning, link.from), @has(zoning, link.to))
-    @limits.links.put(
-      at,
-      has_from != has_to and (has_to or plan.flows[at] != 0 or link.direction is :two_way),
-    )
+    is_empty = is_empty_pump(link, plan.flows[at])
+    @limits.links.put(at, has_from != has_to and (has_to or not is_empty))
+    if has_to and is_empty { @empty_pumps.add(zoning.zone_of[link.from], at) }
   }
 
   for done, source in zone.sources {
