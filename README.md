@@ -70,7 +70,20 @@ take much longer, as when thousands of different bottlenecks each list thousands
 The search that makes the plan isn't proved. If it made one that failed a check, the call would
 abort. It also aborts if memory runs out or a `direction` is neither of its two values, and may if
 there are over 2^29 links or junctions. To survive that, make the call inside `watershares_TRY`,
-and after a call has stopped, start a new `watershares_Heap`.
+and after a call has stopped, start a new `watershares_Heap`:
+
+```c try
+watershares_Heap heap = {0};
+watershares_PlanOrProblem result;
+watershares_TryStatus status =
+    watershares_TRY(&heap, result = watershares_allocate(&network, requests));
+if (status != watershares_RETURNED) {
+  puts(watershares_stopped());
+} else if (result.kind == watershares_PlanOrProblem_ok) {
+  printf("The dike gets %" PRId64 ".\n", result.ok.deliveries.data[0]);
+  watershares_drop_Plan(&result.ok);
+}
+```
 
 **Proved,** of any call that returns:
 - It gives a problem in place of a plan exactly when an amount is negative, a junction doesn't

@@ -18,6 +18,12 @@ sed -n '/^```c$/,/^```$/p' README.md | sed '/^```/d' > dist/example.c
 compile example dist
 [ "$(dist/example)" = "The dike gets 30, because link 0 is full." ]
 
+# Its second example is a fragment, which hosts/c/try.c includes.
+sed -n '/^```c try$/,/^```$/p' README.md | sed '/^```/d' > dist/c/try_example.h
+compile try
+output=$(dist/try)
+[ "$output" = "The dike gets 30." ]
+
 compile planner
 dist/planner > dist/planner.txt
 diff hosts/c/planner.expected dist/planner.txt
