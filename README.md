@@ -69,8 +69,9 @@ take much longer, as when thousands of different bottlenecks each list thousands
 
 The search that makes the plan isn't proved. If it made one that failed a check, the call would
 abort. It also aborts if memory runs out or a `direction` is neither of its two values, and may if
-there are over 2^29 links or junctions. To survive that, make the call inside `watershares_TRY`,
-and after a call has stopped, start a new `watershares_Heap`:
+there are over 2^29 links or junctions. To survive that, make the call inside `watershares_TRY`.
+Whatever you get from it has to be dropped inside one too, with the same `watershares_Heap`. A call
+that stops frees all of its heap, including earlier plans, so then start a new one.
 
 ```c try
 watershares_Heap heap = {0};
@@ -81,7 +82,7 @@ if (status != watershares_RETURNED) {
   puts(watershares_stopped());
 } else if (result.kind == watershares_PlanOrProblem_ok) {
   printf("The dike gets %" PRId64 ".\n", result.ok.deliveries.data[0]);
-  watershares_drop_Plan(&result.ok);
+  watershares_TRY(&heap, watershares_drop_Plan(&result.ok));
 }
 ```
 
