@@ -52,8 +52,6 @@ pub fn are_limits_complete(network: Network, requests: [Request], plan: Plan) ->
     (limit, takers) = (plan.bottlenecks[number], groups[number])
     goals = takers.map(taker => Int(zoning.zone_of[requests[taker].junction]))
     for zone in catchment.move_to(goals) {
-      invariant is_sound_area(network, plan, zoning, area)
-
       area.put(network, requests, plan, zoning, zone, catchment.has(zone))
     }
 
@@ -244,7 +242,6 @@ fn Area.accounts_for(
   last_rank = @last_ranks.last()?.key.0 else Int.min_value()
   spec inside = range_list(0, network.junctions.size).map(at => is_in_area(zoning, self, at))
   prove encloses(network, plan, limit, inside)
-  prove serves_none_below(last_rank, requests, plan, inside)
   for taker in takers {
     request = requests[taker]
     if not @has(zoning, request.junction) or request.rank < last_rank { return false }

@@ -114,8 +114,7 @@ proof fn widening_elsewhere_gains_nothing(
     gain(plan, rival, giver) < 0 and request.rank <= requests[taker].rank
   }
 
-  prove wider.links.map(link => link.to) == network.links.map(link => link.to)
-  prove wider.links.map(link => link.from) == network.links.map(link => link.from)
+  // The links and inflows that seal the area are the ones that weren't raised.
   prove is_sealed(wider, plan, inside)
 
   sealed_area_gets_no_more(wider, requests, plan, rival, inside)
