@@ -10,6 +10,13 @@
   So one more unit of inflow can cost a request a unit, which goes to another of the same rank.
 - **Which of several bottlenecks is named?** The nearest to the request. If two canals in a row are
   both full, the second is named, and widening it alone then shows the first.
+- **Is a closed gate a bottleneck if no source lies behind it?** We name it, since a lake that has
+  run dry may not be marked as a source. But then opening it brings nothing, and a request that no
+  source could ever reach gets the cause `full_links`. The alternative is to leave such gates out,
+  and give that request `no_source`.
+- **How large are the networks?** We assume up to some 10,000 junctions, where the slowest shape that
+  we know takes 3 s. At 100,000 most take seconds, but a few take minutes (README.md). The worst
+  would need another method of routing.
 
 ## Rules that must always hold
 1. No water appears or vanishes: what enters a junction leaves it or is used there, in whole units.

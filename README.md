@@ -49,8 +49,15 @@ The header, dist/c/watershares.h, explains every field.
 - The library keeps no state, so threads can call it at once.
 
 On one core, networks of ten shapes with as many requests as junctions took up to 0.1 s at 10,000
-junctions, 3 s at 100,000, and 80 s and 600 MB at a million (hosts/c/large.c). An unlucky one can
-take much longer, as when thousands of different bottlenecks each list thousands of sources.
+junctions, 4 s at 100,000, and 85 s and 700 MB at a million (hosts/c/large.c). These shapes are known
+to grow faster:
+
+| Network | Junctions | Took |
+|-|-|-|
+| Sources in a row, where each bottleneck lists all those upstream | 10,000 | 1 s and 900 MB |
+| Two long canals side by side, where one feeds the other a little at each junction | 30,000 | 28 s |
+| Polders that each have a well, and draw from far-apart points on two dry canals | 100,000 | 17 s |
+| A dry grid of one-way links, with a few closed | 1,000,000 | 4 minutes |
 
 ## What's proved, and what isn't
 **Checked on every call, by checks that are proved.** Any plan that you get back keeps these rules:
@@ -60,9 +67,10 @@ take much longer, as when thousands of different bottlenecks each list thousands
 - Water never comes back to a junction that it has left.
 - For each rank, no other plan could bring it and the higher ranks more water in all, even by
   leaving every lower rank dry.
-- Shares are in proportion, to within a unit. Any other plan that brings a request more takes water
-  from a higher rank, or from a peer that can't spare it. A peer can spare it if, with one unit
-  less, it would still get as large a fraction of its request as this one would with one unit more.
+- Between any two requests of a rank, shares are in proportion to within a unit each, as far as the
+  canals allow. Any other plan that brings a request more takes water from a higher rank, or from a
+  peer that can't spare it. A peer can spare it if, with one unit less, it would still get as large
+  a fraction of its request as this one would with one unit more.
 - Every shortfall has a bottleneck. Its links are full, and its sources are used up.
 - No bottleneck leaves out a limit. However far you raise the other links and sources, the request
   can only get more at the cost of its own rank or a higher one.
@@ -94,15 +102,19 @@ if (status != watershares_RETURNED) {
   order, with the amount that's missing.
 
 **Only tested:**
-- That every valid input gets a plan, and how long that takes.
-- Who gets the odd units, against a slow model on networks of up to 6 junctions, and with amounts of
-  any size where no canal limits them.
+- That every valid input gets a plan.
+- How long that takes. On 1,000 drawn canals, the work has to grow about as their size does
+  (test/growth.sh), and four networks of 100,000 junctions have a time limit (hosts/c/long_canals.c).
+- That each delivery is its exact share rounded down or up, and who gets the odd units. The checks
+  would let a large request gain or lose up to a unit for each of its small peers. This is compared
+  with a slow model on networks of up to 6 junctions, and tried with amounts of any size where no
+  canal limits them.
 - That a bottleneck names the nearest limits and no others, since the checks would accept one that
   also named a full link elsewhere. This is compared with a search of every set of junctions on
   networks of up to 6, and with a plain search on up to 60. The second also covers a bottleneck's
   `cause`, the order of its lists, and that no two are the same.
 - The words of `watershares_describe`.
-- From C: the example above, calls from several threads, and surviving a bad `direction` or a lack
+- From C: the examples above, calls from several threads, and surviving a bad `direction` or a lack
   of memory. The limit of 2^29 isn't tested.
 
 The rules are stated exactly in src/plan.stet, in `lists_shortfalls` (src/bottlenecks.stet) and in
