@@ -14,9 +14,9 @@
   run dry may not be marked as a source. But then opening it brings nothing, and a request that no
   source could ever reach gets the cause `full_links`. The alternative is to leave such gates out,
   and give that request `no_source`.
-- **How large are the networks?** We assume up to some 10,000 junctions, where the slowest shape that
-  we know takes 3 s. At 100,000 most take seconds, but a few take minutes (README.md). The worst
-  would need another method of routing.
+- **How large are the networks?** We assume up to some 10,000 junctions, where the slowest shape
+  that we know takes 3 s. At 100,000 most take seconds, but a few take minutes (README.md). The
+  worst would need another method of routing.
 
 ## Rules that must always hold
 1. No water appears or vanishes: what enters a junction leaves it or is used there, in whole units.

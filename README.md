@@ -49,8 +49,8 @@ The header, dist/c/watershares.h, explains every field.
 - The library keeps no state, so threads can call it at once.
 
 On one core, networks of ten shapes with as many requests as junctions took up to 0.1 s at 10,000
-junctions, 4 s at 100,000, and 85 s and 700 MB at a million (hosts/c/large.c). These shapes are known
-to grow faster:
+junctions, 4 s at 100,000, and 85 s and 700 MB at a million (hosts/c/large.c). These shapes are
+known to grow faster:
 
 | Network | Junctions | Took |
 |-|-|-|
@@ -104,7 +104,8 @@ if (status != watershares_RETURNED) {
 **Only tested:**
 - That every valid input gets a plan.
 - How long that takes. On 1,000 drawn canals, the work has to grow about as their size does
-  (test/growth.sh), and four networks of 100,000 junctions have a time limit (hosts/c/long_canals.c).
+  (test/growth.sh), and four networks of 100,000 junctions have a time limit
+  (hosts/c/long_canals.c).
 - That each delivery is its exact share rounded down or up, and who gets the odd units. The checks
   would let a large request gain or lose up to a unit for each of its small peers. This is compared
   with a slow model on networks of up to 6 junctions, and tried with amounts of any size where no

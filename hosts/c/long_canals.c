@@ -1,5 +1,5 @@
-// Plans long canals whose answers are known. Each takes under a second, but would take far longer if
-// the work grew with the square of its size.
+// Plans long canals whose answers are known. Each takes under a second, but would take far longer
+// if the work grew with the square of its size.
 #include "check.h"
 #include <sys/time.h>
 
