@@ -7,10 +7,12 @@ import ./src/plan {
   Plan, conserves_water, has_no_circle, keeps_limits, names_every_limit, names_reached_limits,
   respects_ranks, shares_in_proportion,
 }
+import ./src/savings
 import ./src/sharing
 
 // Serves each rank in turn with all the water that can reach it, and shares a rank's shortage in
-// proportion to its requests, as far as the links allow. It keeps nothing between calls.
+// proportion to its requests, as far as the links allow. It draws on the sources in their order.
+// It keeps nothing between calls.
 export fn allocate(network: Network, requests: [Request]) -> Plan fails Problem {
   claim succeeds == is_valid_input(network, requests)
   claim if fails problem { is_first_problem(network, requests, problem) }
@@ -47,7 +49,8 @@ export fn allocate(network: Network, requests: [Request]) -> Plan fails Problem 
 export fn describe(problem: Problem) -> Text { "{problem}" }
 
 fn draw_up(network: Network, requests: [Request]) -> Plan {
-  var division = sharing.divide(network, requests)
+  var division = sharing.divide(network, savings.add_to(requests, network))
+  division.deliveries.truncate(requests.size)
   circles.remove(network.junctions.size, network.links, edit division.flows)
   intakes = intakes_for(network, requests, division)
   (shortfalls, limits) = bottlenecks.explain(network, requests, division.deliveries, division.flows)

@@ -2,7 +2,8 @@ import graph
 import random
 import ./src/bottlenecks { Bottleneck, Shortfall }
 import ./src/helpers {
-  Case, ask, canal, network_of, positions, pump, random_case, random_links, unlimited,
+  Case, add_orders, ask, canal, network_of, positions, pump, random_case, random_links, unlimited,
+  with_orders,
 }
 import ./src/model
 import ./src/network { Link }
@@ -302,4 +303,59 @@ test "where no canal limits them, shares of any size go by the largest remainder
   for at in queue[..inflow - expected.sum()] { expected[at] += 1 }
 
   expect allocate(network_of(inflows, links), requests).deliveries == expected
+}
+
+test "a far river is drawn before a near lake, as far as the canals allow" {
+  (capacity, intakes) = each((100, [80, 0, 0, 0]), (50, [50, 0, 30, 0]))
+  links = [pump(0, 1, 100), pump(1, 3, capacity), pump(2, 3, 100)]
+  plan = allocate(with_orders(network_of([100, 0, 100, 0], links), [1, 0, 2]), [ask(3, 80, 0)])
+  expect plan.deliveries == [80] and plan.intakes == intakes
+}
+
+test "the first source's water is rerouted, so that the second can give more" {
+  links = [pump(0, 3, 99), pump(0, 4, 99), pump(1, 3, 99), pump(2, 4, 99)]
+  network = with_orders(network_of([50, 50, 50, 0, 0], links), [1, 2, 3])
+  plan = allocate(network, [ask(3, 50, 1), ask(4, 50, 2)])
+  expect plan.deliveries == [50, 50]
+  expect plan.intakes == [50, 50, 0, 0, 0] and plan.flows == [0, 50, 50, 0]
+}
+
+test "unlimited sources can be spared, whatever their orders are" {
+  links = [pump(0, 1, unlimited - 7), canal(1, 2, unlimited), pump(3, 2, 4)]
+  orders = [Int.min_value(), Int.max_value(), Int.max_value(), 0]
+  network = with_orders(network_of([unlimited; 4], links), orders)
+  plan = allocate(network, [ask(2, unlimited, Int.max_value())])
+  expect plan.deliveries == [unlimited]
+  expect plan.intakes[0] == unlimited - 7 and plan.intakes[3] == 4
+}
+
+test "an order never changes a delivery" (seed: u64) {
+  var rng = random.new(seed)
+  for case in case_of_each_kind(seed) {
+    var ordered = copy case.network
+    add_orders(edit rng, edit ordered)
+    expect allocate(ordered, case.requests).deliveries
+      == allocate(case.network, case.requests).deliveries
+  }
+}
+
+test "each step and the earlier ones give all that the plain model says they can" (seed: u64) {
+  var rng = random.new(seed)
+  for _ in 0..20 {
+    var case = random_case(edit rng)
+    add_orders(edit rng, edit case.network)
+    plan = allocate(case.network, case.requests)
+    junctions = case.network.junctions
+    for order in junctions.map(junction => junction.order) {
+      var water = List.filled(junctions.size, 0), drawn = 0
+      for at, junction in junctions {
+        if junction.order > order { continue }
+
+        water[at] = junction.inflow
+        drawn += plan.intakes[at]
+      }
+
+      expect drawn == model.most_from(water, case, plan.deliveries)
+    }
+  }
 }

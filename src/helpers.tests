@@ -8,6 +8,11 @@ pub fn network_of(inflows: [Int], links: [Link]) -> Network {
   Network { junctions: inflows.map(inflow => Junction { inflow }), links }
 }
 
+pub fn with_orders(take network: Network, orders: [Int]) -> Network {
+  for at, order in orders { network.junctions[at].order = order }
+  network
+}
+
 pub fn pump(from: Int, to: Int, capacity: Int) -> Link { Link { from, to, capacity } }
 
 pub fn canal(from: Int, to: Int, capacity: Int) -> Link {
@@ -68,6 +73,12 @@ pub fn random_case(edit rng: random.Rng) -> Case {
   var network = network_of(inflows, random_links(edit rng, count, 12, most))
   for edit junction in network.junctions { junction.is_source = rng.chance(0.2) }
   Case { network, requests }
+}
+
+// Gives the junctions orders that often tie, or that seldom do, or that run along their numbers.
+pub fn add_orders(edit rng: random.Rng, edit network: Network) {
+  (slope, spread) = (rng.between(-1, 1), 1 << rng.between(0, 4))
+  for at, edit junction in network.junctions { junction.order = slope * at + rng.below(spread) - 1 }
 }
 
 pub fn positions(count: Size) -> List<Int> { List.filled_by(count, at => at) }

@@ -2,7 +2,7 @@
 // possible exactly when no set of junctions uses more than its inflows and the links into it can
 // bring.
 import ./bottlenecks { Bottleneck, Cause }
-import ./helpers { Case, is_in, most_water_in, positions, used_in }
+import ./helpers { Case, is_in, most_water_in, network_of, positions, used_in }
 import ./network { Network }
 
 data Fraction { over: Int, under: Int }
@@ -80,6 +80,16 @@ pub fn deliveries(case: Case) -> List<Int> {
   }
 
   rounded
+}
+
+// Returns the most of these deliveries that could come from this water, which is an amount for each
+// junction. Any set of junctions can use no more of it than it has and its links can bring.
+pub fn most_from(water: [Int], case: Case, deliveries: [Int]) -> Int {
+  limited = Case { ..case, network: network_of(water, case.network.links) }
+  positions(1 << water.size)
+      .map(set => most_water_in(limited, set) + used_in(case, deliveries, ~set))
+      .min()
+    else panic("there's always the empty set")
 }
 
 // Flags the junctions that could send more water to this one, by going over every link until no

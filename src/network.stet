@@ -10,6 +10,8 @@ pub data Junction {
   // Set this for a river or a lake, so that a bottleneck names it even when it has run dry. A
   // junction with an inflow above 0 is a source whatever this says.
   is_source: Bool = false,
+  // Sources with a lower order are drawn first. It can be any number, and never changes a delivery.
+  order: Int = 0,
 }
 
 pub type Direction = one_way | two_way

@@ -9,7 +9,8 @@ import ./routing
 
 pub data Division { deliveries: List<Int>, flows: List<Int> }
 
-// The input has to be valid.
+// The input has to be valid, except that the requests may be followed by savings, which don't count
+// toward the limit on their total.
 pub fn divide(network: Network, requests: [Request]) -> Division {
   var division = Division {
     deliveries: List.filled(requests.size, 0),
@@ -48,8 +49,9 @@ pub fn divide(network: Network, requests: [Request]) -> Division {
 
 // A part of the network, with its junctions numbered afresh.
 type Basin {
-  // Each junction's inflow, after the flows and deliveries that are settled. It may be negative.
-  supplies: List<Int> = [],
+  // Each junction's inflow, after the flows and deliveries that are settled. It may be negative,
+  // or as much as twice the largest Int, where full links lead to a source that's being saved.
+  supplies: List<i128> = [],
   links: List<Link> = [],
   // Each link's position in the whole network.
   link_ids: List<Int> = [],
@@ -93,7 +95,7 @@ fn Basin.whole(network: Network, requests: [Request]) -> Basin {
 
   wants.sort_by_int(want => want.rank)
   Basin {
-    supplies: network.junctions.map(junction => junction.inflow),
+    supplies: network.junctions.map(junction => i128(junction.inflow)),
     links: network.links,
     link_ids: List.filled_by(network.links.size, at => at),
     wants,
@@ -101,7 +103,7 @@ fn Basin.whole(network: Network, requests: [Request]) -> Basin {
 }
 
 fn Basin.level(self) -> Level {
-  var left = @supplies.sum(supply => i128(supply))
+  var left = @supplies.sum()
   for peers in @wants.chunks_by(want => want.rank) {
     wanted = peers.sum(want => want.amount)
     if left < wanted {
@@ -121,7 +123,7 @@ fn Basin.level(self) -> Level {
 
 // Returns what each junction would have to spare at this level, in parts of a unit.
 fn Basin.balances_at(self, level: Level) -> List<i128> {
-  var balances = @supplies.map(supply => i128(supply) * level.parts())
+  var balances = @supplies.map(supply => supply * level.parts())
   for want in @wants { balances[want.junction] -= level.share(want) }
   balances
 }
