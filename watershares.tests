@@ -6,7 +6,7 @@ import ./src/helpers {
   with_orders,
 }
 import ./src/model
-import ./src/network { Link }
+import ./src/network { Junction, Link }
 
 test "only the water that's delivered is drawn" {
   plan =
@@ -25,6 +25,7 @@ test describe {
   :negative_request(4)     => "request 4 is for a negative amount"
   :request_from_nowhere(5) => "request 5 names a junction that doesn't exist"
   :too_much_requested(6)   => "request 6 takes the total past 9223372036854775807"
+  :negative_reserve(3)     => "junction 3 has a negative reserve"
 }
 
 test "of several problems, the first is reported" {
@@ -33,6 +34,22 @@ test "of several problems, the first is reported" {
   expect allocate(network_of([0, -1, -1], links), requests) fails :negative_inflow(1)
   expect allocate(network_of([0, 0], links), requests) fails :link_to_nowhere(1)
   expect allocate(network_of([0, 0], []), requests) fails :request_from_nowhere(1)
+}
+
+test "a negative reserve is refused in its junction's turn, after a negative inflow there" {
+  var network = network_of([5, -1], [])
+  network.junctions[0].reserve = -1
+  expect allocate(network, []) fails :negative_reserve(0)
+
+  network.junctions[0].inflow = -5
+  expect allocate(network, []) fails :negative_inflow(0)
+
+  dry = Network {
+    junctions: [Junction { inflow: 1 }, Junction { inflow: 0, reserve: -1 }],
+    links: [],
+  }
+
+  expect allocate(dry, [ask(9, 1)]) fails :negative_reserve(1)
 }
 
 test "a shortfall of one unit is listed, with its bottleneck" {

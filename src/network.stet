@@ -12,6 +12,10 @@ pub data Junction {
   is_source: Bool = false,
   // Sources with a lower order are drawn first. It can be any number, and never changes a delivery.
   order: Int = 0,
+  // The part of the inflow that's kept for requests of `reserve_rank` or a higher priority, and is
+  // only drawn as a last resort. If it's larger than the inflow, it covers all of it.
+  reserve: Int = 0,
+  reserve_rank: Int = 0,
 }
 
 pub type Direction = one_way | two_way
@@ -35,11 +39,13 @@ pub type Problem =
   | request_from_nowhere(Size)
   // With this request, the total of all requests no longer fits in 63 bits.
   | too_much_requested(Size)
+  | negative_reserve(Size)
 
 Problem is Shown {
   fn text(self) -> Text {
     match self {
       :negative_inflow(junction) => "junction {junction} has a negative inflow"
+      :negative_reserve(junction) => "junction {junction} has a negative reserve"
       :negative_capacity(link) => "link {link} has a negative capacity"
       :link_to_nowhere(link) => "link {link} names a junction that doesn't exist"
       :negative_request(request) => "request {request} is for a negative amount"
@@ -73,7 +79,7 @@ pub fn Network.open_ways(self, flows: [Int]) -> graph.Graph {
 
 pub spec fn is_valid_input(network: Network, requests: [Request]) -> Bool {
   count = network.junctions.size
-  (every junction in network.junctions { junction.inflow >= 0 })
+  (every junction in network.junctions { junction.inflow >= 0 and junction.reserve >= 0 })
     and (every link in network.links {
       link.capacity >= 0 and 0 <= link.from < count and 0 <= link.to < count
     })
@@ -82,13 +88,15 @@ pub spec fn is_valid_input(network: Network, requests: [Request]) -> Bool {
 }
 
 // The input has this problem, and has none before it: junctions come first, then links, and then
-// requests.
+// requests. A junction's inflow comes before its reserve.
 pub spec fn is_first_problem(network: Network, requests: [Request], problem: Problem) -> Bool {
   count = network.junctions.size
   match problem {
-    :negative_inflow(at) => at < count
-      and network.junctions[at].inflow < 0
-      and every junction in network.junctions[..at] { junction.inflow >= 0 }
+    :negative_inflow(at) =>
+      is_valid_up_to_junction(network, at) and network.junctions[at].inflow < 0
+    :negative_reserve(at) => is_valid_up_to_junction(network, at)
+      and network.junctions[at].inflow >= 0
+      and network.junctions[at].reserve < 0
     :negative_capacity(at) => is_valid_up_to_link(network, at) and network.links[at].capacity < 0
     :link_to_nowhere(at) => is_valid_up_to_link(network, at)
       and not (0 <= network.links[at].from < count and 0 <= network.links[at].to < count)
@@ -99,6 +107,11 @@ pub spec fn is_first_problem(network: Network, requests: [Request], problem: Pro
     :too_much_requested(at) => is_valid_up_to_request(network, requests, at)
       and requests[..at + 1].sum(request => request.amount) > Int.max_value()
   }
+}
+
+spec fn is_valid_up_to_junction(network: Network, at: Size) -> Bool {
+  at < network.junctions.size
+    and is_valid_input(Network { junctions: network.junctions[..at], links: [] }, [])
 }
 
 spec fn is_valid_up_to_link(network: Network, at: Size) -> Bool {
@@ -116,6 +129,7 @@ pub fn validate(network: Network, requests: [Request]) fails Problem {
   count = network.junctions.size
   for at, junction in network.junctions {
     if junction.inflow < 0 { fail :negative_inflow(at) }
+    if junction.reserve < 0 { fail :negative_reserve(at) }
   }
 
   for at, link in network.links {
