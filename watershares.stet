@@ -53,7 +53,8 @@ fn draw_up(network: Network, requests: [Request]) -> Plan {
   division.deliveries.truncate(requests.size)
   circles.remove(network.junctions.size, network.links, edit division.flows)
   intakes = intakes_for(network, requests, division)
-  (shortfalls, limits) = bottlenecks.explain(network, requests, division.deliveries, division.flows)
+  (shortfalls, limits) =
+    bottlenecks.explain(network, requests, division.deliveries, division.flows, intakes)
   Plan {
     deliveries: division.deliveries,
     flows: division.flows,

@@ -225,7 +225,7 @@ test "every shortfall is listed, with the bottleneck that a plain search finds" 
       missing = request.amount - plan.deliveries[at]
       if missing == 0 { continue }
 
-      limit = model.bottleneck(case.network, plan.flows, request.junction)
+      limit = model.bottleneck(case.network, plan, request.junction)
       bottleneck = limits.find(limit) else limits.size
       limits.push_unique(limit)
       shortfalls.push(Shortfall { request: at, missing, bottleneck })

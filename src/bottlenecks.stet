@@ -2,7 +2,8 @@
 //
 // A junction's catchment is all the junctions that could send it more water. Any extra water there
 // could reach it, and none from elsewhere can. So its bottleneck is the links into its catchment,
-// which are all full, and the inflows inside, which are all used up if it falls short.
+// which are all full, and the sources inside. If a request there falls short, each of those is used
+// up, or only has water in a reserve that's closed to it.
 import graph
 import ./catchment { Catchment }
 import ./network { Link, Network, Request }
@@ -18,9 +19,9 @@ pub data Shortfall {
   bottleneck: Size,
 }
 
-// Which of a bottleneck's lists have anything in them. With `no_source` neither has, since no link
-// leads to the request from any source.
-pub type Cause = full_links | low_inflow | links_and_inflow | no_source
+// Which of a bottleneck's lists have anything in them. With `no_source` none has, since no link
+// leads to the request from any source. With `held_in_reserve`, `reserves` has, and the others may.
+pub type Cause = full_links | low_inflow | links_and_inflow | no_source | held_in_reserve
 
 // Short of a new link or source, or of raising one of these, a request can only get more at the
 // cost of its own rank or a higher one.
@@ -30,6 +31,9 @@ pub data Bottleneck {
   links: List<Int>,
   // The sources whose inflow is used up or has run dry, in ascending order.
   inflows: List<Int>,
+  // The sources that hold water back, in a reserve that's closed to the request, in ascending
+  // order.
+  reserves: List<Int> = [],
 }
 
 // There's one shortfall for each request that gets less than it asked for, in the requests' order,
@@ -54,6 +58,7 @@ pub fn explain(
   requests: [Request],
   deliveries: [Int],
   flows: [Int],
+  intakes: [Int],
 ) -> (List<Shortfall>, List<Bottleneck>) {
   claim lists_shortfalls(requests, deliveries, result.0)
 
@@ -62,7 +67,7 @@ pub fn explain(
     if deliveries[at] < request.amount { junctions.push(request.junction) }
   }
 
-  (numbers, limits) = Survey.of(network, flows).bottlenecks_at(junctions)
+  (numbers, limits) = Survey.of(network, flows, intakes).bottlenecks_at(junctions)
   var shortfalls = List<Shortfall>()
   for at, request in requests {
     missing = request.amount - deliveries[at]
@@ -76,7 +81,7 @@ pub fn explain(
 
 // A zone is a set of junctions that could all send each other water, and so have one catchment.
 type Zone {
-  inflows: List<Int> = [],
+  sources: List<Int> = [],
   // Its links with other zones that are full or closed, apart from the closed pumps that lead out.
   borders: List<Int> = [],
   // Whether a closed pump leads out.
@@ -87,16 +92,16 @@ type Zone {
   same_as: Int? = none,
 }
 
-type Survey { links: [Link], zone_of: List<u32>, zones: List<Zone> }
+type Survey { links: [Link], has_water_left: List<Bool>, zone_of: List<u32>, zones: List<Zone> }
 
-fn Survey.of(network: Network, flows: [Int]) -> Survey {
+fn Survey.of(network: Network, flows: [Int], intakes: [Int]) -> Survey {
   ways = network.open_ways(flows)
   components = ways.strongly_connected_components()
   zone_of = components.labels
 
   var zones = List.filled(components.count, Zone {})
   for at, junction in network.junctions {
-    if junction.counts_as_source() { zones[zone_of[at]].inflows.push(at) }
+    if junction.counts_as_source() { zones[zone_of[at]].sources.push(at) }
     for receiver in ways.successors(at) {
       if zone_of[receiver] != zone_of[at] { zones[zone_of[receiver]].feeders.push(zone_of[at]) }
     }
@@ -115,19 +120,20 @@ fn Survey.of(network: Network, flows: [Int]) -> Survey {
   }
 
   skip_idle_zones(edit zones)
-  Survey { links: network.links, zone_of, zones }
+  has_water_left = List.filled_by(intakes.size, at => intakes[at] < network.junctions[at].inflow)
+  Survey { links: network.links, has_water_left, zone_of, zones }
 }
 
 fn is_closed_pump(link: Link) -> Bool { link.direction is :one_way and link.capacity == 0 }
 
-// A zone with no inflows and no full or closed links is idle, and adds no limit to those of its
+// A zone with no sources and no full or closed links is idle, and adds no limit to those of its
 // feeders. So if they share a bottleneck, it does too, and can be left out of every catchment.
 fn skip_idle_zones(edit zones: [Zone]) {
   // A zone's feeders have higher numbers, so they come first.
   for at in reverse 0..zones.size {
     origins = zones[at].feeders.map(feeder => zones[feeder].same_as else feeder)
     edit zone = zones[at]
-    is_idle = zone.inflows.is_empty() and zone.borders.is_empty() and not zone.has_closed_pump
+    is_idle = zone.sources.is_empty() and zone.borders.is_empty() and not zone.has_closed_pump
     if is_idle and origins.first() is some(origin) and origins.all(other => other == origin) {
       zone.same_as = origin
     }
@@ -146,6 +152,7 @@ fn Survey.bottlenecks_at(self, junctions: [Int]) -> (List<Size>, List<Bottleneck
   var limits = Limits {
     links: PositionSet(@links.size),
     inflows: PositionSet(@zone_of.size),
+    reserves: PositionSet(@zone_of.size),
     closed_pumps: Watchlist(@zones.size, @links.size),
   }
 
@@ -174,13 +181,21 @@ fn in_order_of_use(used: [Size], bottlenecks: [Bottleneck]) -> (List<Size>, List
 }
 
 // The links into a catchment, and the sources inside it.
-type Limits { links: PositionSet, inflows: PositionSet, closed_pumps: Watchlist }
+type Limits {
+  links: PositionSet,
+  inflows: PositionSet,
+  reserves: PositionSet,
+  closed_pumps: Watchlist,
+}
 
 // Allows for a zone that has joined or left the catchment. Returns whether that changed anything.
 fn Limits.update(edit self, survey: Survey, catchment: Catchment, number: Int) -> Bool {
   zone = survey.zones[number]
-  var has_changed = not zone.inflows.is_empty()
-  for source in zone.inflows { @inflows.put(source, catchment.has(number)) }
+  var has_changed = not zone.sources.is_empty()
+  for source in zone.sources {
+    edit list = if survey.has_water_left[source] { @reserves } else { @inflows }
+    list.put(source, catchment.has(number))
+  }
 
   var borders = @closed_pumps.take_all(number)
   borders.extend(zone.borders)
@@ -200,12 +215,15 @@ fn Limits.update(edit self, survey: Survey, catchment: Catchment, number: Int) -
 
 fn Limits.bottleneck(self) -> Bottleneck {
   (links, inflows) = (@links.members.sorted(), @inflows.members.sorted())
-  Bottleneck { cause: cause_of(not links.is_empty(), not inflows.is_empty()), links, inflows }
+  reserves = @reserves.members.sorted()
+  cause = cause_of(not links.is_empty(), not inflows.is_empty(), not reserves.is_empty())
+  Bottleneck { cause, links, inflows, reserves }
 }
 
-table cause_of(has_links: Bool, has_inflows: Bool) -> Cause {
-  true  | false => :full_links
-  false | true  => :low_inflow
-  true  | true  => :links_and_inflow
-  false | false => :no_source
+table cause_of(has_links: Bool, has_inflows: Bool, has_reserves: Bool) -> Cause {
+  _     | _     | true  => :held_in_reserve
+  true  | false | false => :full_links
+  false | true  | false => :low_inflow
+  true  | true  | false => :links_and_inflow
+  false | false | false => :no_source
 }

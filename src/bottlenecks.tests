@@ -3,10 +3,11 @@ import ./helpers {
   ask, canal, is_in, leads_into, most_water_in, network_of, positions, pump, random_case, used_in,
 }
 import ./sharing
+import /watershares
 
 fn explained(network: Network, requests: [Request]) -> (List<Shortfall>, List<Bottleneck>) {
-  division = sharing.divide(network, requests)
-  explain(network, requests, division.deliveries, division.flows)
+  plan = watershares.allocate(network, requests)
+  (plan.shortfalls, plan.bottlenecks)
 }
 
 // Returns what holds back a request for 100 at this junction.
@@ -59,6 +60,14 @@ test "requests with the same bottleneck share it, and one that's met has none" {
     Shortfall { request: 2, missing: 5, bottleneck: 0 },
   ]
   expect limits == [Bottleneck { cause: :low_inflow, links: [], inflows: [0] }]
+}
+
+test "a source with water left holds it back, which is the cause whatever else is named" {
+  links = [pump(3, 1, 50), pump(0, 1, 50), pump(2, 1, 50), pump(4, 1, 2)]
+  network = network_of([9, 0, 5, 7, 99], links)
+  (_, limits) = explain(network, [ask(1, 100)], [15], [0, 8, 5, 2], [8, 0, 5, 0, 2])
+  expect limits
+    == [Bottleneck { cause: :held_in_reserve, links: [3], inflows: [2], reserves: [0, 3] }]
 }
 
 test "a bottleneck bounds the smallest area around the request that uses all it can get" (

@@ -4,6 +4,7 @@
 import ./bottlenecks { Bottleneck, Cause }
 import ./helpers { Case, is_in, most_water_in, network_of, positions, used_in }
 import ./network { Network }
+import ./plan { Plan }
 
 data Fraction { over: Int, under: Int }
 
@@ -115,23 +116,26 @@ pub fn catchment(network: Network, flows: [Int], junction: Int) -> List<Bool> {
 }
 
 // Returns the links into a junction's catchment, and the sources inside it.
-pub fn bottleneck(network: Network, flows: [Int], junction: Int) -> Bottleneck {
-  is_inside = catchment(network, flows, junction)
-  var links = List<Int>(), inflows = List<Int>()
+pub fn bottleneck(network: Network, plan: Plan, junction: Int) -> Bottleneck {
+  is_inside = catchment(network, plan.flows, junction)
+  var links = List<Int>(), inflows = List<Int>(), reserves = List<Int>()
   for at, link in network.links {
     if is_inside[link.from] == is_inside[link.to] { continue }
     if is_inside[link.to] or link.direction is :two_way { links.push(at) }
   }
 
   for at, place in network.junctions {
-    if is_inside[at] and (place.inflow > 0 or place.is_source) { inflows.push(at) }
+    if not is_inside[at] or not (place.inflow > 0 or place.is_source) { continue }
+    if plan.intakes[at] == place.inflow { inflows.push(at) } else { reserves.push(at) }
   }
 
-  cause: Cause = if links.is_empty() {
+  cause: Cause = if not reserves.is_empty() {
+    :held_in_reserve
+  } else if links.is_empty() {
     if inflows.is_empty() { :no_source } else { :low_inflow }
   } else {
     if inflows.is_empty() { :full_links } else { :links_and_inflow }
   }
 
-  Bottleneck { cause, links, inflows }
+  Bottleneck { cause, links, inflows, reserves }
 }
