@@ -11,8 +11,8 @@ import ./src/savings
 import ./src/sharing
 
 // Serves each rank in turn with all the water that can reach it, and shares a rank's shortage in
-// proportion to its requests, as far as the links allow. It draws on the sources in their order.
-// It keeps nothing between calls.
+// proportion to its requests, as far as the links allow. It draws on the sources in their order,
+// and on reserves last. It keeps nothing between calls.
 export fn allocate(network: Network, requests: [Request]) -> Plan fails Problem {
   claim succeeds == is_valid_input(network, requests)
   claim if fails problem { is_first_problem(network, requests, problem) }
@@ -25,7 +25,7 @@ export fn allocate(network: Network, requests: [Request]) -> Plan fails Problem 
     lists_shortfalls(requests, result.deliveries, result.shortfalls)
   }
 
-  claim if succeeds { names_reached_limits(network, result) }
+  claim if succeeds { names_reached_limits(network, requests, result) }
   claim if succeeds { names_every_limit(network, requests, result) }
 
   validate(network, requests)
@@ -34,7 +34,7 @@ export fn allocate(network: Network, requests: [Request]) -> Plan fails Problem 
   if not audit.is_balanced(network, requests, plan) { panic("the plan gains or loses water") }
   if not audit.is_free_of_circles(network, plan) { panic("the plan runs water in a circle") }
   if not audit.is_fair(network, requests, plan) { panic("the plan passes over a greater need") }
-  if not audit.are_limits_reached(network, plan) {
+  if not audit.are_limits_reached(network, requests, plan) {
     panic("the plan names a limit that isn't reached")
   }
 
@@ -53,6 +53,8 @@ fn draw_up(network: Network, requests: [Request]) -> Plan {
   division.deliveries.truncate(requests.size)
   circles.remove(network.junctions.size, network.links, edit division.flows)
   intakes = intakes_for(network, requests, division)
+  reserve_intakes =
+    List.filled_by(intakes.size, at => max(intakes[at] - network.junctions[at].plain(), 0))
   (shortfalls, limits) =
     bottlenecks.explain(network, requests, division.deliveries, division.flows, intakes)
   Plan {
@@ -61,6 +63,7 @@ fn draw_up(network: Network, requests: [Request]) -> Plan {
     intakes,
     shortfalls,
     bottlenecks: limits,
+    reserve_intakes,
   }
 }
 

@@ -3,7 +3,7 @@ import random
 import ./src/bottlenecks { Bottleneck, Shortfall }
 import ./src/helpers {
   Case, add_orders, ask, canal, network_of, positions, pump, random_case, random_links, unlimited,
-  with_orders,
+  with_orders, with_reserve,
 }
 import ./src/model
 import ./src/network { Junction, Link }
@@ -375,4 +375,56 @@ test "each step and the earlier ones give all that the plain model says they can
       expect drawn == model.most_from(water, case, plan.deliveries)
     }
   }
+}
+
+fn held_back(inflows: [Int], reserves: [Int]) -> Bottleneck {
+  Bottleneck { cause: :held_in_reserve, links: [], inflows, reserves }
+}
+
+test "a dike takes the plain water first, and then a reserve that the farms never get" {
+  used_up = Bottleneck { cause: :low_inflow, links: [], inflows: [0] }
+  (dike, deliveries, intake, reserve_intake, limit) = each(
+    (30, [30, 20, 10], 60, 0, held_back([], [0])),
+    (70, [70, 0, 0], 70, 10, held_back([], [0])),
+    (120, [100, 0, 0], 100, 40, used_up),
+  )
+  network = with_reserve(network_of([100], []), 0, 40, 1)
+  plan = allocate(network, [ask(0, dike, 1), ask(0, 60, 2), ask(0, 30, 2)])
+  expect plan.deliveries == deliveries
+  expect plan.intakes == [intake] and plan.reserve_intakes == [reserve_intake]
+  expect plan.bottlenecks == [limit] and plan.shortfalls.size == if dike > 100 { 3 } else { 2 }
+}
+
+test "a reserve isn't spent on a dike to free river water for a farm" {
+  (capacity, farm, lake) = each((100, 10, 0), (20, 40, 30))
+  links = [pump(0, 2, capacity), pump(1, 2, 100)]
+  network = with_reserve(network_of([60, 100, 0], links), 1, 500, 1)
+  plan = allocate(network, [ask(2, 50, 1), ask(0, 50, 2)])
+  expect plan.deliveries == [50, farm]
+  expect plan.intakes == [60, lake, 0] and plan.reserve_intakes == [0, lake, 0]
+  expect plan.bottlenecks == [held_back([0], [1])]
+}
+
+test "reserves are drawn from the largest reserve rank to the smallest, whatever their orders" {
+  (first, deliveries, last_resort) = each((15, [15, 15, 0], 0), (35, [35, 0, 0], 5))
+  links = [pump(0, 3, 99), pump(1, 3, 99), pump(2, 3, 99)]
+  ordered = with_orders(network_of([20, 20, 10, 0], links), [1, 2, 3])
+  network = with_reserve(with_reserve(ordered, 0, 20, 1), 1, 20, 2)
+  plan = allocate(network, [ask(3, first, 1), ask(3, 25, 2), ask(3, 10, 3)])
+  expect plan.deliveries == deliveries
+  expect plan.intakes == [last_resort, 20, 10, 0]
+  expect plan.reserve_intakes == [last_resort, 20, 0, 0]
+  expect plan.bottlenecks == [held_back([1, 2], [0])]
+}
+
+test "an unlimited reserve covers all of an unlimited inflow, at any rank" {
+  rank = each(1, Int.min_value(), Int.max_value() - 1)
+  network = with_reserve(network_of([unlimited], []), 0, unlimited, rank)
+  plan = allocate(network, [ask(0, 20, rank), ask(0, 20, rank + 1)])
+  expect plan.deliveries == [20, 0] and plan.reserve_intakes == [20]
+}
+
+test "a reserve doesn't make a junction a source" {
+  plan = allocate(with_reserve(network_of([0], []), 0, 9, 1), [ask(0, 5, each(1, 2))])
+  expect plan.bottlenecks == [Bottleneck { cause: :no_source, links: [], inflows: [] }]
 }

@@ -25,7 +25,8 @@ pub fn is_within_limits(network: Network, requests: [Request], plan: Plan) -> Bo
 
   if plan.deliveries.size != requests.size
       or plan.flows.size != network.links.size
-      or plan.intakes.size != network.junctions.size {
+      or plan.intakes.size != network.junctions.size
+      or plan.reserve_intakes.size != network.junctions.size {
     return false
   }
 
@@ -40,7 +41,10 @@ pub fn is_within_limits(network: Network, requests: [Request], plan: Plan) -> Bo
   }
 
   for at, junction in network.junctions {
-    if not 0 <= plan.intakes[at] <= junction.inflow { return false }
+    (intake, reserve_intake) = (plan.intakes[at], plan.reserve_intakes[at])
+    if not 0 <= intake <= junction.inflow { return false }
+    if not 0 <= reserve_intake <= junction.reserved() { return false }
+    if not 0 <= intake - reserve_intake <= junction.plain() { return false }
   }
 
   true
@@ -167,7 +171,7 @@ fn needs_within_reach(network: Network, requests: [Request], plan: Plan) -> List
 }
 
 // Checks that each shortage is felt wherever water could come from to relieve it, and that in those
-// places no inflow is left undrawn, and nobody gets water that's owed to it.
+// places no water that's open to it is left undrawn, and nobody gets water that's owed to it.
 fn needs_hold(network: Network, requests: [Request], plan: Plan, needs: [Need?]) -> Bool {
   claim if result { are_sound_needs(network, requests, plan, needs) }
 
@@ -181,7 +185,9 @@ fn needs_hold(network: Network, requests: [Request], plan: Plan, needs: [Need?])
   }
 
   for at, junction in network.junctions {
-    if needs[at] is not none and plan.intakes[at] < junction.inflow { return false }
+    need = needs[at] else continue
+    if plan.intakes[at] - plan.reserve_intakes[at] < junction.plain() { return false }
+    if plan.intakes[at] < junction.open_to(need.rank) { return false }
   }
 
   for at, request in requests {

@@ -1,11 +1,12 @@
 import ./bottlenecks { Shortfall }
-import ./helpers { ask, canal, network_of, pump }
+import ./helpers { ask, canal, network_of, pump, with_reserve }
 
 const polder = network_of([10, 0, 0], [pump(0, 1, 6), canal(2, 0, 5)])
 const asked: List<Request> = [ask(1, 7, 1), ask(2, 7, 2), ask(0, 1, 3)]
 
 fn plan_of(deliveries: [Int], flows: [Int], intakes: [Int]) -> Plan {
-  Plan { deliveries, flows, intakes, shortfalls: [], bottlenecks: [] }
+  reserve_intakes = intakes.map(_ => 0)
+  Plan { deliveries, flows, intakes, shortfalls: [], bottlenecks: [], reserve_intakes }
 }
 
 test "a good plan passes" {
@@ -73,15 +74,15 @@ fn blaming(request: Size, links: [Int], inflows: [Int]) -> Plan {
 }
 
 test "a bottleneck that names a link with room, or a junction with no source, is caught" {
-  expect are_limits_reached(polder, blaming(0, [0], [0]))
-  expect not are_limits_reached(polder, blaming(0, [0, each(-1, 1, 2)], []))
-  expect not are_limits_reached(polder, blaming(0, [], [0, each(-1, 1, 3)]))
+  expect are_limits_reached(polder, asked, blaming(0, [0], [0]))
+  expect not are_limits_reached(polder, asked, blaming(0, [0, each(-1, 1, 2)], []))
+  expect not are_limits_reached(polder, asked, blaming(0, [], [0, each(-1, 1, 3)]))
 }
 
 test "a bottleneck that's missing, or names a source with water left, is caught" {
   good = blaming(1, [], [0])
-  expect not are_limits_reached(polder, Plan { ..good, bottlenecks: [] })
-  expect not are_limits_reached(network_of([11, 0, 0], polder.links), good)
+  expect not are_limits_reached(polder, asked, Plan { ..good, bottlenecks: [] })
+  expect not are_limits_reached(network_of([11, 0, 0], polder.links), asked, good)
 }
 
 test "a bottleneck that leaves out a link or a source is caught" {
@@ -95,4 +96,55 @@ test "a bottleneck that leaves out a link or a source is caught" {
 test "a bottleneck whose water goes to a lower rank is caught" {
   bad = Plan { ..blaming(1, [], [0]), deliveries: [6, 3, 1], flows: [6, -3] }
   expect not are_limits_complete(polder, asked, bad)
+}
+
+// A lake with 10, of which 4 are kept for the dike.
+const lake = with_reserve(network_of([10], []), 0, 4, 1)
+const dike_and_farm: List<Request> = [ask(0, 8, 1), ask(0, 5, 2)]
+
+fn lake_plan(dike: Int, farm: Int, reserve_intake: Int) -> Plan {
+  Plan { ..plan_of([dike, farm], [], [dike + farm]), reserve_intakes: [reserve_intake] }
+}
+
+test "a plan that draws more plain water or reserve than there is, or less than none, is caught" {
+  expect is_within_limits(lake, dike_and_farm, lake_plan(8, 0, each(2..=4)))
+  expect not is_within_limits(
+    lake,
+    dike_and_farm,
+    each(lake_plan(8, 0, 1), lake_plan(8, 0, 5), lake_plan(2, 0, 3), lake_plan(2, 0, -1), Plan {
+      ..lake_plan(2, 0, 0),
+      reserve_intakes: [],
+    }),
+  )
+}
+
+test "water may only stay undrawn in a reserve that's closed to those who fall short" {
+  expect is_fair(lake, dike_and_farm, lake_plan(8, 0, 2))
+  expect not is_fair(lake, dike_and_farm, lake_plan(7, 0, 1))
+  expect not is_fair(lake, [ask(0, 2, 1), ask(0, 5, 2)], lake_plan(2, 3, 0))
+}
+
+// Returns a plan for the lake that leaves the farm dry, with this bottleneck for it.
+fn blaming_lake(dike: Int, inflows: [Int], reserves: [Int]) -> Plan {
+  var plan = lake_plan(dike, 0, max(dike - 6, 0))
+  plan.shortfalls = [Shortfall { request: 1, missing: 5, bottleneck: 0 }]
+  plan.bottlenecks = [Bottleneck { cause: :held_in_reserve, links: [], inflows, reserves }]
+  plan
+}
+
+test "a source that's said to hold water back is caught if it has none, or has some that's open" {
+  expect are_limits_reached(lake, dike_and_farm, blaming_lake(each(6, 9), [], [0]))
+  expect not are_limits_reached(lake, dike_and_farm, blaming_lake(each(5, 10), [], [0]))
+  expect not are_limits_reached(lake, dike_and_farm, blaming_lake(8, [], [each(-1, 1)]))
+  expect not are_limits_reached(lake, dike_and_farm, blaming_lake(8, [0], []))
+  expect not are_limits_reached(
+    with_reserve(lake, 0, 4, 2),
+    dike_and_farm,
+    blaming_lake(8, [], [0]),
+  )
+}
+
+test "a bottleneck that leaves out a closed reserve is caught" {
+  expect are_limits_complete(lake, dike_and_farm, blaming_lake(8, [], [0]))
+  expect not are_limits_complete(lake, dike_and_farm, blaming_lake(8, [], []))
 }

@@ -13,6 +13,12 @@ pub fn with_orders(take network: Network, orders: [Int]) -> Network {
   network
 }
 
+pub fn with_reserve(take network: Network, junction: Int, reserve: Int, rank: Int) -> Network {
+  network.junctions[junction].reserve = reserve
+  network.junctions[junction].reserve_rank = rank
+  network
+}
+
 pub fn pump(from: Int, to: Int, capacity: Int) -> Link { Link { from, to, capacity } }
 
 pub fn canal(from: Int, to: Int, capacity: Int) -> Link {

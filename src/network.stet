@@ -57,6 +57,17 @@ Problem is Shown {
 
 pub fn Junction.counts_as_source(self) -> Bool { @inflow > 0 or @is_source }
 
+// Returns the part of the inflow that the reserve covers.
+pub fn Junction.reserved(self) -> Int { min(@reserve, @inflow) }
+
+// Returns the part of the inflow that's open to every rank.
+pub fn Junction.plain(self) -> Int { @inflow - @reserved() }
+
+// Returns the part of the inflow that's open to this rank.
+pub fn Junction.open_to(self, rank: Int) -> Int {
+  if rank > @reserve_rank { @plain() } else { @inflow }
+}
+
 // Returns the most that the link can carry from `to` back to `from`.
 pub fn Link.back_capacity(self) -> Int {
   match @direction {

@@ -1,32 +1,55 @@
 // What the caller gets back, and the rules that it keeps.
 import ./bottlenecks { Bottleneck, Shortfall }
-import ./network { Network, Request }
+import ./network { Junction, Network, Request }
 
 pub data Plan {
   // What each request gets.
   deliveries: List<Int>,
   // What each link carries. It's negative where a two-way link runs from `to` back to `from`.
   flows: List<Int>,
-  // How much of each junction's inflow is drawn.
+  // How much of each junction's inflow is drawn, including its reserve.
   intakes: List<Int>,
   // One for each request that gets less than it asked for, in the requests' order.
   shortfalls: List<Shortfall>,
   // What the shortfalls refer to. No two are the same.
   bottlenecks: List<Bottleneck>,
+  // How much of each junction's reserve is drawn.
+  reserve_intakes: List<Int>,
+}
+
+pub spec fn plain_water(junction: Junction) -> Int { max(junction.inflow - junction.reserve, 0) }
+
+pub spec fn is_closed(junction: Junction, rank: Int) -> Bool { rank > junction.reserve_rank }
+
+pub spec fn open_water(junction: Junction, rank: Int) -> Int {
+  if is_closed(junction, rank) { plain_water(junction) } else { junction.inflow }
+}
+
+pub spec fn from_reserve(plan: Plan, junction: Int) -> Int {
+  plan.reserve_intakes.get(junction) else 0
+}
+
+pub spec fn from_plain(plan: Plan, junction: Int) -> Int {
+  (plan.intakes.get(junction) else 0) - from_reserve(plan, junction)
 }
 
 // Nobody receives more than they requested, no link exceeds its capacity or runs backward unless
-// it's two-way, and no more is drawn than flows in.
+// it's two-way, and no more is drawn than flows in, whether from plain water or from a reserve.
 pub spec fn keeps_limits(network: Network, requests: [Request], plan: Plan) -> Bool {
   plan.deliveries.size == requests.size
     and plan.flows.size == network.links.size
     and plan.intakes.size == network.junctions.size
+    and plan.reserve_intakes.size == network.junctions.size
     and (every at, request in requests { 0 <= plan.deliveries[at] <= request.amount })
     and (every at, link in network.links {
       -link.capacity <= plan.flows[at] <= link.capacity
         and (plan.flows[at] >= 0 or link.direction is :two_way)
     })
-    and (every at, junction in network.junctions { 0 <= plan.intakes[at] <= junction.inflow })
+    and (every at, junction in network.junctions {
+      0 <= plan.intakes[at] <= junction.inflow
+        and 0 <= from_plain(plan, at) <= plain_water(junction)
+        and 0 <= from_reserve(plan, at) <= junction.inflow - plain_water(junction)
+    })
 }
 
 // The water that enters each junction equals the water that leaves or is used there.
@@ -50,12 +73,20 @@ pub spec fn served_down_to(rank: Int, requests: [Request], plan: Plan) -> Int {
     .sum(at => if requests[at].rank <= rank { plan.deliveries.get(at) else 0 } else { 0 })
 }
 
+// Returns all that's drawn from the reserves that are closed to this rank.
+pub spec fn drawn_closed_to(rank: Int, network: Network, plan: Plan) -> Int {
+  range_list(0, network.junctions.size)
+    .sum(at => if is_closed(network.junctions[at], rank) { from_reserve(plan, at) } else { 0 })
+}
+
 // No other plan that keeps the rules above could bring the ranks down to any one more water, even
-// by leaving all the lower ranks dry.
+// by leaving all the lower ranks dry, unless it drew that much more from reserves closed to that
+// one.
 pub spec fn respects_ranks(network: Network, requests: [Request], plan: Plan) -> Bool {
   every rival: Plan, rank: Int {
     if keeps_limits(network, requests, rival) and conserves_water(network, requests, rival) {
-      served_down_to(rank, requests, rival) <= served_down_to(rank, requests, plan)
+      served_down_to(rank, requests, rival) - drawn_closed_to(rank, network, rival)
+        <= served_down_to(rank, requests, plan) - drawn_closed_to(rank, network, plan)
     }
   }
 }
@@ -70,18 +101,25 @@ pub spec fn can_spare(requests: [Request], plan: Plan, giver: Int, taker: Int) -
     >= ((plan.deliveries.get(taker) else 0) + 1) * own.amount
 }
 
-// Any other plan that brings a request more has to take water from a higher rank, or from a peer
-// whose share is no larger, to within a unit.
+// Any other plan that brings a request more has to take water from a higher rank, from a peer whose
+// share is no larger, to within a unit, or from a reserve that's closed to it.
 pub spec fn shares_in_proportion(network: Network, requests: [Request], plan: Plan) -> Bool {
   every rival: Plan, taker: Int {
     if 0 <= taker < requests.size
         and keeps_limits(network, requests, rival)
         and conserves_water(network, requests, rival)
         and gain(plan, rival, taker) > 0 {
-      any giver in 0..requests.size {
+      (any giver in 0..requests.size {
         gain(plan, rival, giver) < 0 and not can_spare(requests, plan, giver, taker)
-      }
+      }) or takes_closed_water(network, plan, rival, requests[taker].rank)
     }
+  }
+}
+
+// The rival draws more than the plan from some reserve that's closed to this rank.
+pub spec fn takes_closed_water(network: Network, plan: Plan, rival: Plan, rank: Int) -> Bool {
+  any at, junction in network.junctions {
+    is_closed(junction, rank) and from_reserve(rival, at) > from_reserve(plan, at)
   }
 }
 
@@ -90,10 +128,21 @@ pub spec fn gain(plan: Plan, rival: Plan, request: Int) -> Int {
   (rival.deliveries.get(request) else 0) - (plan.deliveries.get(request) else 0)
 }
 
-// Each shortfall has a bottleneck, whose links are all full and whose inflows are all used up.
-pub spec fn names_reached_limits(network: Network, plan: Plan) -> Bool {
-  (every shortfall in plan.shortfalls { shortfall.bottleneck < plan.bottlenecks.size })
-    and every limit in plan.bottlenecks { is_reached(network, plan, limit) }
+// Each shortfall has a bottleneck, whose links are all full and whose inflows are all used up. The
+// sources that hold water back do have some left, and only in a reserve that's closed to the
+// request.
+pub spec fn names_reached_limits(network: Network, requests: [Request], plan: Plan) -> Bool {
+  (every shortfall in plan.shortfalls {
+    plan.bottlenecks.get(shortfall.bottleneck) is some(limit)
+      and requests.get(shortfall.request) is some(request)
+      and are_all_closed(network, limit.reserves, request.rank)
+  }) and every limit in plan.bottlenecks { is_reached(network, plan, limit) }
+}
+
+pub spec fn are_all_closed(network: Network, sources: [Int], rank: Int) -> Bool {
+  every at in sources {
+    network.junctions.get(at) is some(junction) and is_closed(junction, rank)
+  }
 }
 
 pub spec fn is_reached(network: Network, plan: Plan, limit: Bottleneck) -> Bool {
@@ -107,6 +156,11 @@ pub spec fn is_reached(network: Network, plan: Plan, limit: Bottleneck) -> Bool 
         and plan.intakes.get(at) == junction.inflow
         and (junction.inflow > 0 or junction.is_source)
     })
+    and (every at in limit.reserves {
+      network.junctions.get(at) is some(junction)
+        and plan.intakes.get(at) is some(intake)
+        and plain_water(junction) <= intake < junction.inflow
+    })
 }
 
 // No bottleneck leaves out a limit that holds its request back.
@@ -117,8 +171,9 @@ pub spec fn names_every_limit(network: Network, requests: [Request], plan: Plan)
   }
 }
 
-// However far the other links and sources are raised, any plan that brings the request more has to
-// take water from its own rank or a higher one.
+// However far the other links and sources are raised, and with all the other reserves open, any
+// plan that brings the request more has to take water from its own rank or a higher one, or from a
+// source that's listed as holding it back.
 pub spec fn holds_back(
   network: Network,
   requests: [Request],
@@ -131,15 +186,21 @@ pub spec fn holds_back(
         and keeps_limits(wider, requests, rival)
         and conserves_water(wider, requests, rival)
         and gain(plan, rival, taker) > 0 {
-      any giver, request in requests {
+      (any giver, request in requests {
         gain(plan, rival, giver) < 0 and request.rank <= requests[taker].rank
-      }
+      }) or takes_held_water(plan, rival, limit)
     }
   }
 }
 
+pub spec fn takes_held_water(plan: Plan, rival: Plan, limit: Bottleneck) -> Bool {
+  any at in limit.reserves {
+    (rival.intakes.get(at) else 0) > (plan.intakes.get(at) else 0)
+  }
+}
+
 // The wider network has the same links and no new source, and raises none of the bottleneck's
-// limits.
+// full links or used-up inflows.
 pub spec fn raises_only_others(network: Network, wider: Network, limit: Bottleneck) -> Bool {
   wider.junctions.size == network.junctions.size
     and wider.links.size == network.links.size

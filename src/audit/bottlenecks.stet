@@ -1,12 +1,8 @@
 // Checks a finished plan's bottlenecks.
 part of audit
 
-pub fn are_limits_reached(network: Network, plan: Plan) -> Bool {
-  claim if result { names_reached_limits(network, plan) }
-
-  for shortfall in plan.shortfalls {
-    if shortfall.bottleneck >= plan.bottlenecks.size { return false }
-  }
+pub fn are_limits_reached(network: Network, requests: [Request], plan: Plan) -> Bool {
+  claim if result { names_reached_limits(network, requests, plan) }
 
   for limit in plan.bottlenecks {
     for at in limit.links {
@@ -18,13 +14,32 @@ pub fn are_limits_reached(network: Network, plan: Plan) -> Bool {
       junction = network.junctions.get(at) else return false
       if not junction.counts_as_source() or plan.intakes[at] != junction.inflow { return false }
     }
+
+    for at in limit.reserves {
+      junction = network.junctions.get(at) else return false
+      if not junction.plain() <= plan.intakes[at] < junction.inflow { return false }
+    }
+  }
+
+  // Many shortfalls can share a long list of reserves, so each list is only looked at once.
+  last_ranks = plan.bottlenecks.map(limit => last_open_rank(network, limit.reserves))
+  for shortfall in plan.shortfalls {
+    if shortfall.bottleneck >= plan.bottlenecks.size { return false }
+
+    rank = requests[shortfall.request].rank
+    if last_ranks[shortfall.bottleneck] is some(last) and rank <= last { return false }
   }
 
   true
 }
 
+// Returns the lowest priority that any of these sources' reserves is open to.
+fn last_open_rank(network: Network, sources: [Int]) -> Int? {
+  sources.map(at => network.junctions[at].reserve_rank).max()
+}
+
 pub fn are_limits_complete(network: Network, requests: [Request], plan: Plan) -> Bool {
-  proved require is_valid_input(network, requests), names_reached_limits(network, plan)
+  proved require is_valid_input(network, requests), names_reached_limits(network, requests, plan)
   proved require keeps_limits(network, requests, plan), conserves_water(network, requests, plan)
   claim if result { names_every_limit(network, requests, plan) }
 
@@ -140,10 +155,10 @@ fn Zoning.bottlenecks_along(self, places: [Int], requests: [Request], plan: Plan
 }
 
 // Some links and sources, in sets that are reused for every bottleneck.
-type Limits { links: PositionSet, inflows: PositionSet }
+type Limits { links: PositionSet, sources: PositionSet }
 
 fn Limits.empty(network: Network) -> Limits {
-  Limits { links: PositionSet(network.links.size), inflows: PositionSet(network.junctions.size) }
+  Limits { links: PositionSet(network.links.size), sources: PositionSet(network.junctions.size) }
 }
 
 // Some zones, with all that the check needs to know of them.
@@ -201,7 +216,7 @@ fn Area.put(
       lists_source(network, zoning, self, other) or zone.sources[done..].has(other)
     }
 
-    @limits.inflows.put(source, @has(zoning, source))
+    @limits.sources.put(source, @has(zoning, source))
   }
 
   if zone.last_rank > Int.min_value() {
@@ -210,7 +225,7 @@ fn Area.put(
   }
 }
 
-// Whether these requests lie in the area, it has no supply but the bottleneck's links and inflows,
+// Whether these requests lie in the area, it has no supply but the bottleneck's links and sources,
 // and no lower rank is served there.
 fn Area.accounts_for(
   self,
@@ -231,8 +246,8 @@ fn Area.accounts_for(
   }
 
   named.links.refill(limit.links)
-  named.inflows.refill(limit.inflows)
-  if not @limits.inflows.members.all(source => named.inflows.has(source)) { return false }
+  named.sources.refill(limit.inflows + limit.reserves)
+  if not @limits.sources.members.all(source => named.sources.has(source)) { return false }
   for at in @limits.links.members {
     link = network.links[at]
     full = if @has(zoning, link.to) { link.capacity } else { -link.back_capacity() }

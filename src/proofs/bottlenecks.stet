@@ -51,7 +51,7 @@ spec fn lists_link(network: Network, plan: Plan, zoning: Zoning, area: Area, at:
 
 spec fn lists_source(network: Network, zoning: Zoning, area: Area, at: Int) -> Bool {
   junction = network.junctions.get(at) else return true
-  area.limits.inflows.members.has(at)
+  area.limits.sources.members.has(at)
     or not (junction.counts_as_source() and is_in_area(zoning, area, at))
 }
 
