@@ -3,7 +3,7 @@ import random
 import ./src/bottlenecks { Bottleneck, Shortfall }
 import ./src/helpers {
   Case, add_orders, ask, canal, network_of, positions, pump, random_case, random_links, unlimited,
-  with_orders, with_reserve,
+  with_orders, with_reserve, with_savings,
 }
 import ./src/model
 import ./src/network { Junction, Link }
@@ -206,15 +206,17 @@ fn items_planned(seed: u64, stretches: Int) -> Int {
   network.junctions.size + network.links.size + requests.size + named
 }
 
+// Returns each kind of network, first as it is and then with orders or reserves.
 fn case_of_each_kind(seed: u64) -> List<Case> {
   var rng = random.new(seed)
-  [
+  cases: List<Case> = [
     random_case(edit rng),
     larger_case(edit rng),
     dry_delta(edit rng),
     crowded_mesh(edit rng),
     long_canal(edit rng, 12),
   ]
+  cases + cases.map(case => with_savings(edit rng, case))
 }
 
 test "every shortfall is listed, with the bottleneck that a plain search finds" (seed: u64) {
@@ -346,37 +348,6 @@ test "unlimited sources can be spared, whatever their orders are" {
   expect plan.intakes[0] == unlimited - 7 and plan.intakes[3] == 4
 }
 
-test "an order never changes a delivery" (seed: u64) {
-  var rng = random.new(seed)
-  for case in case_of_each_kind(seed) {
-    var ordered = copy case.network
-    add_orders(edit rng, edit ordered)
-    expect allocate(ordered, case.requests).deliveries
-      == allocate(case.network, case.requests).deliveries
-  }
-}
-
-test "each step and the earlier ones give all that the plain model says they can" (seed: u64) {
-  var rng = random.new(seed)
-  for _ in 0..20 {
-    var case = random_case(edit rng)
-    add_orders(edit rng, edit case.network)
-    plan = allocate(case.network, case.requests)
-    junctions = case.network.junctions
-    for order in junctions.map(junction => junction.order) {
-      var water = List.filled(junctions.size, 0), drawn = 0
-      for at, junction in junctions {
-        if junction.order > order { continue }
-
-        water[at] = junction.inflow
-        drawn += plan.intakes[at]
-      }
-
-      expect drawn == model.most_from(water, case, plan.deliveries)
-    }
-  }
-}
-
 fn held_back(inflows: [Int], reserves: [Int]) -> Bottleneck {
   Bottleneck { cause: :held_in_reserve, links: [], inflows, reserves }
 }
@@ -427,4 +398,56 @@ test "an unlimited reserve covers all of an unlimited inflow, at any rank" {
 test "a reserve doesn't make a junction a source" {
   plan = allocate(with_reserve(network_of([0], []), 0, 9, 1), [ask(0, 5, each(1, 2))])
   expect plan.bottlenecks == [Bottleneck { cause: :no_source, links: [], inflows: [] }]
+}
+
+test "with orders and reserves, the deliveries are still those of the plain model" (seed: u64) {
+  var rng = random.new(seed)
+  for _ in 0..10 {
+    plain = random_case(edit rng)
+    case = with_savings(edit rng, plain)
+    expect allocate(case.network, case.requests).deliveries == model.deliveries(case)
+  }
+}
+
+test "a request gets what it would with no closed reserves, and the open ones as plain water" (
+  seed: u64,
+) {
+  for case in case_of_each_kind(seed) {
+    plan = allocate(case.network, case.requests)
+    for rank in Set.of(case.requests.map(request => request.rank)) {
+      seen = allocate(model.as_seen_by(rank, case.network), case.requests)
+      for at, request in case.requests {
+        if request.rank == rank { expect plan.deliveries[at] == seen.deliveries[at] }
+      }
+    }
+  }
+}
+
+test "an order never changes a delivery" (seed: u64) {
+  var rng = random.new(seed)
+  for case in case_of_each_kind(seed) {
+    var ordered = copy case.network
+    add_orders(edit rng, edit ordered)
+    expect allocate(ordered, case.requests).deliveries
+      == allocate(case.network, case.requests).deliveries
+  }
+}
+
+test "each step and the earlier ones give all that the plain model says they can" (seed: u64) {
+  var rng = random.new(seed)
+  for _ in 0..20 {
+    plain = random_case(edit rng)
+    case = with_savings(edit rng, plain)
+    plan = allocate(case.network, case.requests)
+    draws = model.draws(case.network, plan)
+    var water = List.filled(case.network.junctions.size, 0), drawn = 0
+    for step in draws.chunks_by(draw => draw.turn) {
+      for draw in step {
+        water[draw.junction] += draw.water
+        drawn += draw.drawn
+      }
+
+      expect drawn == model.most_from(water, case, plan.deliveries)
+    }
+  }
 }

@@ -87,6 +87,29 @@ pub fn add_orders(edit rng: random.Rng, edit network: Network) {
   for at, edit junction in network.junctions { junction.order = slope * at + rng.below(spread) - 1 }
 }
 
+// Gives some junctions a reserve, which covers part of the inflow or all of it. Its rank is that of
+// some request, or just above.
+pub fn add_reserves(edit rng: random.Rng, edit case: Case) {
+  ranks =
+    List.filled_by(rng.between(1, 4), _ => (rng.choice(case.requests)?.rank else 0) - rng.below(2))
+  for edit junction in case.network.junctions {
+    if rng.chance(0.3) { continue }
+
+    part = rng.between(0, min(junction.inflow, 1 << rng.between(1, 62)))
+    choices = [unlimited, part, junction.inflow - part]
+    junction.reserve = choices[rng.below(choices.size)]
+    junction.reserve_rank = ranks[rng.below(ranks.size)]
+  }
+}
+
+// Returns the case with drawn orders, reserves or both.
+pub fn with_savings(edit rng: random.Rng, take case: Case) -> Case {
+  kind = rng.below(4)
+  if kind != 0 { add_orders(edit rng, edit case.network) }
+  if kind != 1 { add_reserves(edit rng, edit case) }
+  case
+}
+
 pub fn positions(count: Size) -> List<Int> { List.filled_by(count, at => at) }
 
 pub fn most_water_in(case: Case, set: Int) -> Int {

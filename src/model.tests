@@ -1,6 +1,6 @@
-// A slow, plain version of the rules for shares and bottlenecks. It routes nothing: deliveries are
-// possible exactly when no set of junctions uses more than its inflows and the links into it can
-// bring.
+// A slow, plain version of the rules for shares, draws and bottlenecks. It routes nothing:
+// deliveries are possible exactly when no set of junctions uses more than its inflows and the links
+// into it can bring.
 import ./bottlenecks { Bottleneck, Cause }
 import ./helpers { Case, is_in, most_water_in, network_of, positions, used_in }
 import ./network { Network }
@@ -64,7 +64,7 @@ fn exact_fractions(case: Case) -> List<Fraction> {
 
 // Rounds each exact share down, and then back up if that's possible: first for the highest rank,
 // then for whoever gets the smallest fraction, then by remainder, and then in the order given.
-pub fn deliveries(case: Case) -> List<Int> {
+fn deliveries_without_reserves(case: Case) -> List<Int> {
   fractions = exact_fractions(case)
   shares = List.filled_by(fractions.size, at => case.requests[at].amount * fractions[at].over)
   remainders = List.filled_by(shares.size, at => shares[at] % fractions[at].under)
@@ -81,6 +81,50 @@ pub fn deliveries(case: Case) -> List<Int> {
   }
 
   rounded
+}
+
+// Returns the network without the reserves that are closed to this rank, and with the others as
+// plain water.
+pub fn as_seen_by(rank: Int, network: Network) -> Network {
+  inflows = network.junctions.map(place => if rank <= place.reserve_rank {
+    place.inflow
+  } else {
+    max(place.inflow - place.reserve, 0)
+  })
+
+  network_of(inflows, network.links)
+}
+
+pub fn deliveries(case: Case) -> List<Int> {
+  var given = List.filled(case.requests.size, 0)
+  for rank in Set.of(case.requests.map(request => request.rank)) {
+    seen = deliveries_without_reserves(Case { ..case, network: as_seen_by(rank, case.network) })
+    for at, request in case.requests {
+      if request.rank == rank { given[at] = seen[at] }
+    }
+  }
+
+  given
+}
+
+// A junction's plain water or its reserve, and how much of that a plan draws.
+pub data Draw { junction: Int, water: Int, drawn: Int, turn: (Bool, Int, Int) }
+
+// Returns all the draws, in their sequence.
+pub fn draws(network: Network, plan: Plan) -> List<Draw> {
+  var all = List<Draw>()
+  for junction, place in network.junctions {
+    (water, drawn) = (min(place.reserve, place.inflow), plan.reserve_intakes[junction])
+    all.push(Draw { junction, water, drawn, turn: (true, -place.reserve_rank, place.order) })
+    all.push(Draw {
+      junction,
+      water: place.inflow - water,
+      drawn: plan.intakes[junction] - drawn,
+      turn: (false, 0, place.order),
+    })
+  }
+
+  all.sorted_by(draw => draw.turn)
 }
 
 // Returns the most of these deliveries that could come from this water, which is an amount for each
