@@ -1,6 +1,7 @@
 // Checks a finished plan. The search that made it isn't proved, but a plan that passes these checks
 // is proved to keep the rules.
 part audit/bottlenecks
+part audit/sequence
 part proofs/areas
 part proofs/bottlenecks
 part proofs/circles
@@ -18,6 +19,7 @@ import ./plan {
   served_down_to, shares_in_proportion, total_at,
 }
 import ./position_set { PositionSet }
+import ./sequence { Step, first_step, plain_step, reserve_step }
 import ./watchlist { Watchlist }
 
 pub fn is_within_limits(network: Network, requests: [Request], plan: Plan) -> Bool {
@@ -113,7 +115,7 @@ fn runs_downhill(network: Network, plan: Plan, heights: [u32]) -> Bool {
 }
 
 // Whether no water could be moved, or drawn, to reduce the shortage of a higher rank, or of a peer
-// that's worse off.
+// that's worse off, or to spare water that comes later in the sequence.
 pub fn is_fair(network: Network, requests: [Request], plan: Plan) -> Bool {
   proved require is_valid_input(network, requests)
   proved require keeps_limits(network, requests, plan), conserves_water(network, requests, plan)
@@ -122,6 +124,9 @@ pub fn is_fair(network: Network, requests: [Request], plan: Plan) -> Bool {
 
   needs = needs_within_reach(network, requests, plan)
   if not needs_hold(network, requests, plan, needs) { return false }
+
+  steps = steps_within_reach(network, plan)
+  if not steps_hold(network, requests, plan, steps) { return false }
   proof needs_settle_ranks(network, requests, plan, needs)
   proof needs_settle_shares(network, requests, plan, needs)
   true

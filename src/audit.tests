@@ -1,5 +1,5 @@
 import ./bottlenecks { Shortfall }
-import ./helpers { ask, canal, network_of, pump, with_reserve }
+import ./helpers { ask, canal, network_of, pump, with_orders, with_reserve }
 
 const polder = network_of([10, 0, 0], [pump(0, 1, 6), canal(2, 0, 5)])
 const asked: List<Request> = [ask(1, 7, 1), ask(2, 7, 2), ask(0, 1, 3)]
@@ -147,4 +147,40 @@ test "a source that's said to hold water back is caught if it has none, or has s
 test "a bottleneck that leaves out a closed reserve is caught" {
   expect are_limits_complete(lake, dike_and_farm, blaming_lake(8, [], [0]))
   expect not are_limits_complete(lake, dike_and_farm, blaming_lake(8, [], []))
+}
+
+// Returns whether it's fair to draw 10 this way from two sources, of which the far one is behind a
+// pump that carries up to 7. Each has an inflow of 8.
+fn is_fair_draw(sources: Network, far: Int, reserve_intakes: [Int]) -> Bool {
+  network = Network { ..sources, links: [pump(1, 0, 7)] }
+  is_fair(network, [ask(0, 10)], Plan { ..plan_of([10], [far], [10 - far, far]), reserve_intakes })
+}
+
+const two_sources = network_of([8, 8], [])
+
+test "water that's drawn out of order is caught, unless the canals allow no better" {
+  expect is_fair_draw(two_sources, each(2..=7), [0, 0])
+
+  far = each(2..=7)
+  expect is_fair_draw(with_orders(two_sources, [1, 2]), far, [0, 0]) == (far == 2)
+  expect is_fair_draw(with_orders(two_sources, [2, 1]), far, [0, 0]) == (far == 7)
+}
+
+test "a reserve that's drawn before plain water, or before a less guarded reserve, is caught" {
+  far = each(2..=7)
+  near_kept = with_reserve(with_orders(two_sources, [1, 2]), 0, 8, 1)
+  expect is_fair_draw(near_kept, far, [10 - far, 0]) == (far == 7)
+  expect is_fair_draw(with_reserve(near_kept, 1, 8, 2), far, [10 - far, far]) == (far == 7)
+  expect is_fair_draw(with_reserve(near_kept, 1, 8, 1), far, [10 - far, far]) == (far == 2)
+  expect not is_fair(lake, [ask(0, 5), ask(0, 0)], lake_plan(5, 0, 1))
+}
+
+test "a reserve that goes to a lower rank, or frees other water for it, is caught" {
+  expect not is_fair(lake, dike_and_farm, lake_plan(8, 2, 4))
+
+  network = with_reserve(network_of([60, 100, 0], [pump(0, 2, 99), pump(1, 2, 99)]), 1, 100, 1)
+  spent = each(0, 1, 40)
+  drawn = plan_of([50, 10 + spent], [50 - spent, spent], [60, spent, 0])
+  plan = Plan { ..drawn, reserve_intakes: [0, spent, 0] }
+  expect is_fair(network, [ask(2, 50, 1), ask(0, 50, 2)], plan) == (spent == 0)
 }

@@ -6,7 +6,7 @@
 // its water, and to the lower ones it's as if it didn't exist. Plain water's savings rank below all
 // the real requests. Among savings, the later the water is to be drawn, the higher it ranks.
 import ./network { Network, Request }
-import ./sequence { Step, plain_step, reserve_step }
+import ./sequence { Step, first_step, plain_step, reserve_step }
 
 // Returns the requests, followed by the savings. The ranks may be numbered afresh.
 pub fn add_to(requests: [Request], network: Network) -> List<Request> {
@@ -41,14 +41,10 @@ fn Portion.saving(self, edit next_rank: Int) -> Request {
 // Returns the water in the sequence that it's drawn. The first plain water is left out, since
 // there's nothing to draw in its place. So a network without orders or reserves has no savings.
 fn portions_to_save(network: Network) -> List<Portion> {
-  var first = Int.max_value()
-  for junction in network.junctions {
-    if junction.plain() > 0 { first = min(first, junction.order) }
-  }
-
+  first = first_step(network)
   var portions = List<Portion>()
   for at, junction in network.junctions {
-    if junction.plain() > 0 and junction.order > first {
+    if junction.plain() > 0 and first.is_before(plain_step(junction)) {
       portions.push(Portion { junction: at, amount: junction.plain(), step: plain_step(junction) })
     }
 

@@ -1,5 +1,5 @@
 // The sequence in which water is drawn.
-import ./network { Junction }
+import ./network { Junction, Network }
 
 // A step of the sequence is the plain water of one order, or the reserves of one reserve rank and
 // one order.
@@ -9,6 +9,16 @@ pub fn plain_step(junction: Junction) -> Step { Step { reserve_rank: none, order
 
 pub fn reserve_step(junction: Junction) -> Step {
   Step { reserve_rank: junction.reserve_rank, order: junction.order }
+}
+
+// Returns the first step that has any plain water. No water comes before it.
+pub fn first_step(network: Network) -> Step {
+  var order = Int.max_value()
+  for junction in network.junctions {
+    if junction.plain() > 0 { order = min(order, junction.order) }
+  }
+
+  Step { reserve_rank: none, order }
 }
 
 // Plain water comes first, and then the reserves that are open to the most ranks.
