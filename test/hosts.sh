@@ -29,6 +29,10 @@ dist/planner > dist/planner.txt
 diff hosts/c/planner.expected dist/planner.txt
 dist/planner 0 | grep -q "the river has no more to give"
 
+# In a wet year the river gives everything, and in a dry one the first rank needs the lake's reserve.
+dist/planner 9000 | grep -q "^lake  *600  *0  *0  *450$"
+dist/planner 2200 | grep -q "^lake  *600  *300  *150  *300$"
+
 status=0
 message=$(dist/planner -1 2>&1) || status=$?
 [ "$status: $message" = "1: Can't plan: junction 0 has a negative inflow" ]

@@ -19,8 +19,8 @@ static const char *request_names[] = {"peat dikes", "nature reserve", "waterwork
                                       "orchards",   "dairy farms",    "bulb fields"};
 
 static watershares_Junction junctions[JUNCTIONS] = {
-    [RIVER] = {.inflow = 5000, .is_source = true},
-    [LAKE] = {.inflow = 600, .is_source = true},
+    [RIVER] = {.inflow = 5000, .is_source = true, .order = 1},
+    [LAKE] = {.inflow = 600, .is_source = true, .order = 2, .reserve = 450, .reserve_rank = 1},
 };
 
 static watershares_Link links[LINKS] = {
@@ -49,6 +49,23 @@ static void print_bottleneck(const watershares_Bottleneck *bottleneck) {
   for (size_t i = 0; i < bottleneck->inflows.size; i++) {
     printf("  the %s has no more to give\n", junction_names[bottleneck->inflows.data[i]]);
   }
+
+  for (size_t i = 0; i < bottleneck->reserves.size; i++) {
+    printf("  the %s holds water in reserve\n", junction_names[bottleneck->reserves.data[i]]);
+  }
+}
+
+static void print_sources(const watershares_Plan *plan) {
+  printf("\n%-8s %6s %6s %12s %10s\n", "Source", "Inflow", "Gives", "From reserve", "Holds back");
+  for (int i = 0; i < JUNCTIONS; i++) {
+    const watershares_Junction *source = &junctions[i];
+    if (!source->is_source) continue;
+
+    int64_t reserve = source->reserve < source->inflow ? source->reserve : source->inflow;
+    int64_t drawn = plan->reserve_intakes.data[i];
+    printf("%-8s %6" PRId64 " %6" PRId64 " %12" PRId64 " %10" PRId64 "\n", junction_names[i],
+           source->inflow, plan->intakes.data[i], drawn, reserve - drawn);
+  }
 }
 
 static void print_plan(const watershares_Plan *plan) {
@@ -58,6 +75,7 @@ static void print_plan(const watershares_Plan *plan) {
            requests[i].amount, plan->deliveries.data[i]);
   }
 
+  print_sources(plan);
   printf("\n%-19s %8s %6s\n", "Link", "Capacity", "Flow");
   for (int i = 0; i < LINKS; i++) {
     printf("%-19s %8" PRId64 " %6" PRId64 "\n", link_names[i], links[i].capacity,

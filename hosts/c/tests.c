@@ -50,6 +50,40 @@ static void test_a_shortage(void) {
   watershares_drop_Plan(&result.ok);
 }
 
+static void test_orders_and_reserves(void) {
+  watershares_Junction sources[] = {
+      {.inflow = 20, .order = 1, .reserve = 20, .reserve_rank = 1},
+      {.inflow = 20, .order = 2, .reserve = 20, .reserve_rank = 2},
+      {.inflow = 10, .order = 3},
+      {.inflow = 0},
+  };
+  watershares_Link inlets[] = {{.from = 0, .to = 3, .capacity = 99},
+                               {.from = 1, .to = 3, .capacity = 99},
+                               {.from = 2, .to = 3, .capacity = 99}};
+  const watershares_Request requests[] = {{.junction = 3, .amount = 35, .rank = 1},
+                                          {.junction = 3, .amount = 25, .rank = 2}};
+  const watershares_RequestSlice asked = {requests, COUNT(requests)};
+  const watershares_Network lakes = {.junctions = {.data = sources, .size = COUNT(sources)},
+                                     .links = {.data = inlets, .size = COUNT(inlets)}};
+
+  watershares_PlanOrProblem result = watershares_allocate(&lakes, asked);
+  CHECK(result.kind == watershares_PlanOrProblem_ok && result.ok.bottlenecks.size == 1);
+  CHECK_LIST(result.ok.deliveries, 35, 0);
+  CHECK_LIST(result.ok.intakes, 5, 20, 10, 0);
+  CHECK_LIST(result.ok.reserve_intakes, 5, 20, 0, 0);
+  const watershares_Bottleneck *limit = &result.ok.bottlenecks.data[0];
+  CHECK(limit->cause == watershares_Cause_held_in_reserve && limit->links.size == 0);
+  CHECK_LIST(limit->inflows, 1, 2);
+  CHECK_LIST(limit->reserves, 0);
+  watershares_drop_Plan(&result.ok);
+
+  sources[3].reserve = -1;
+  result = watershares_allocate(&lakes, asked);
+  CHECK(result.kind == watershares_PlanOrProblem_failed);
+  CHECK(result.failed.kind == watershares_Problem_negative_reserve);
+  CHECK(result.failed.negative_reserve == 3);
+}
+
 static void test_empty_lists_may_be_null(void) {
   const watershares_Network nothing = {0};
   watershares_PlanOrProblem result = watershares_allocate(&nothing, (watershares_RequestSlice){0});
@@ -161,6 +195,7 @@ static void test_threads_can_share_a_network(void) {
 
 int main(void) {
   test_a_shortage();
+  test_orders_and_reserves();
   test_empty_lists_may_be_null();
   test_a_refusal();
   test_a_bad_direction_can_be_survived();
