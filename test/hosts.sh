@@ -39,6 +39,7 @@ message=$(dist/planner -1 2>&1) || status=$?
 
 compile large
 dist/large 100000
+dist/large 10000 savings
 
 compile long_canals
 dist/long_canals

@@ -1,7 +1,9 @@
 // Plans large networks of several shapes, and prints how long each took. The library checks every
 // plan's balance, limits and priorities itself, and aborts if one is wrong.
 //
-// Usage: large JUNCTIONS
+// Usage: large JUNCTIONS [savings]
+//
+// With `savings`, there's more water, and each source has its own order and a reserve.
 #include "check.h"
 #include <time.h>
 
@@ -62,7 +64,7 @@ static size_t lay_links(const Scenario *scenario, int64_t count, watershares_Lin
   return size;
 }
 
-static void run(const Scenario *scenario, int64_t count) {
+static void run(const Scenario *scenario, int64_t count, bool has_savings) {
   watershares_Junction *junctions = calloc(count, sizeof *junctions);
   watershares_Link *links = calloc(2 * count, sizeof *links);
   watershares_Request *requests = calloc(count, sizeof *requests);
@@ -79,6 +81,13 @@ static void run(const Scenario *scenario, int64_t count) {
                                                             : below(1000000000);
   }
 
+  for (int64_t at = 0; has_savings && at < count; at += spacing) {
+    junctions[at].reserve = junctions[at].inflow;
+    junctions[at].inflow *= 2 + below(2);
+    junctions[at].reserve_rank = requests[below(4)].rank;
+    junctions[at].order = below(1000000000);
+  }
+
   watershares_Network network = {
       .junctions = {.data = junctions, .size = count},
       .links = {.data = links, .size = lay_links(scenario, count, links)},
@@ -89,7 +98,7 @@ static void run(const Scenario *scenario, int64_t count) {
       watershares_allocate(&network, (watershares_RequestSlice){requests, count});
   double seconds = (double)(clock() - start) / CLOCKS_PER_SEC;
   CHECK(result.kind == watershares_PlanOrProblem_ok);
-  CHECK(result.ok.shortfalls.size > 0);
+  CHECK(has_savings || result.ok.shortfalls.size > 0);
   printf("%7.3f s %7zu bottlenecks  %s\n", seconds, result.ok.bottlenecks.size, scenario->name);
 
   watershares_drop_Plan(&result.ok);
@@ -99,6 +108,6 @@ static void run(const Scenario *scenario, int64_t count) {
 }
 
 int main(int argc, char **argv) {
-  CHECK(argc == 2 && atoll(argv[1]) >= 100);
-  for (size_t i = 0; i < COUNT(scenarios); i++) run(&scenarios[i], atoll(argv[1]));
+  CHECK((argc == 2 || argc == 3) && atoll(argv[1]) >= 100);
+  for (size_t i = 0; i < COUNT(scenarios); i++) run(&scenarios[i], atoll(argv[1]), argc == 3);
 }

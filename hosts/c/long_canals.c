@@ -114,9 +114,54 @@ static void test_dry_rivers_with_many_outlets(void) {
   watershares_drop_Plan(&plan);
 }
 
+enum { SOURCES = 10000 };
+
+static watershares_Plan plan_sources_in_a_row(int64_t dike) {
+  for (int at = 0; at < SOURCES; at++) {
+    junctions[add_junction(0)] =
+        (watershares_Junction){.inflow = 10, .order = at, .reserve = 4, .reserve_rank = 1};
+    add_request(at, dike, 1);
+    add_request(at, 2, 2);
+    if (at == 0) continue;
+
+    add_link(at - 1, at, INT64_MAX);
+    links[link_count - 1].direction = watershares_Direction_two_way;
+  }
+
+  return plan_in_time("sources in a row, each with its own order and a reserve");
+}
+
+static void test_sources_with_enough_plain_water(void) {
+  watershares_Plan plan = plan_sources_in_a_row(3);
+  CHECK(plan.shortfalls.size == 0);
+  for (int at = 0; at < SOURCES; at++) {
+    CHECK(plan.intakes.data[at] == (at < 8333 ? 6 : at == 8333 ? 2 : 0));
+    CHECK(plan.reserve_intakes.data[at] == 0);
+  }
+
+  watershares_drop_Plan(&plan);
+}
+
+static void test_sources_whose_reserves_are_needed(void) {
+  watershares_Plan plan = plan_sources_in_a_row(7);
+  CHECK(plan.bottlenecks.size == 1);
+  const watershares_Bottleneck *limit = &plan.bottlenecks.data[0];
+  CHECK(limit->cause == watershares_Cause_held_in_reserve && limit->links.size == 0);
+  CHECK(limit->inflows.size == 2500 && limit->reserves.size == 7500);
+  for (int at = 0; at < SOURCES; at++) {
+    CHECK(plan.deliveries.data[2 * at] == 7 && plan.deliveries.data[2 * at + 1] == 0);
+    CHECK(plan.intakes.data[at] == (at < 2500 ? 10 : 6));
+    CHECK((at < 2500 ? limit->inflows.data[at] : limit->reserves.data[at - 2500]) == at);
+  }
+
+  watershares_drop_Plan(&plan);
+}
+
 int main(void) {
   test_a_rank_for_each_well();
   test_a_dry_canal_with_side_ditches();
   test_a_canal_that_narrows();
   test_dry_rivers_with_many_outlets();
+  test_sources_with_enough_plain_water();
+  test_sources_whose_reserves_are_needed();
 }
