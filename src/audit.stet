@@ -6,6 +6,7 @@ part proofs/areas
 part proofs/bottlenecks
 part proofs/circles
 part proofs/ranks
+part proofs/sequence
 part proofs/shares
 
 import graph
@@ -14,9 +15,10 @@ import ./bottlenecks { Bottleneck }
 import ./catchment { Catchment }
 import ./network { Link, Network, Request, is_valid_input }
 import ./plan {
-  Plan, can_spare, conserves_water, gain, has_no_circle, holds_back, is_reached, is_stream,
-  keeps_limits, names_every_limit, names_reached_limits, raises_only_others, respects_ranks,
-  served_down_to, shares_in_proportion, total_at,
+  Plan, can_spare, conserves_water, drawn_closed_to, from_plain, from_reserve, gain, has_no_circle,
+  holds_back, is_reached, is_stream, keeps_limits, names_every_limit, names_reached_limits,
+  open_water, plain_water, raises_only_others, respects_ranks, served_down_to, shares_in_proportion,
+  takes_closed_water, takes_held_water, total_at,
 }
 import ./position_set { PositionSet }
 import ./sequence { Step, first_step, plain_step, reserve_step }
@@ -127,7 +129,7 @@ pub fn is_fair(network: Network, requests: [Request], plan: Plan) -> Bool {
 
   steps = steps_within_reach(network, plan)
   if not steps_hold(network, requests, plan, steps) { return false }
-  proof needs_settle_ranks(network, requests, plan, needs)
+  proof needs_settle_ranks(network, requests, plan, needs, steps)
   proof needs_settle_shares(network, requests, plan, needs)
   true
 }

@@ -24,6 +24,9 @@ fn steps_within_reach(network: Network, plan: Plan) -> List<Step> {
 // Checks that each draw is felt wherever water could come from to take its place, and that in those
 // places no earlier water is left undrawn, and nobody gets water to whom that draw is closed.
 fn steps_hold(network: Network, requests: [Request], plan: Plan, steps: [Step]) -> Bool {
+  proved require is_valid_input(network, requests), keeps_limits(network, requests, plan)
+  claim if result { are_sound_steps(network, requests, plan, steps) }
+
   if steps.size != network.junctions.size { return false }
   for at, link in network.links {
     (flow, from, to) = (plan.flows[at], steps[link.from], steps[link.to])

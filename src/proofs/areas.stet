@@ -1,7 +1,7 @@
 // What holds of any area, which is a flag for each junction.
 //
-// An area is sealed if the plan fills every link into it, lets nothing out and draws all its
-// inflows. No rival can then use more water there.
+// An area is sealed if the plan fills every link into it, and lets nothing out. No rival can then
+// use more water there, except by drawing more there.
 part of audit
 
 spec fn is_in(area: [Bool], junction: Int) -> Bool { 0 <= junction < area.size and area[junction] }
@@ -12,9 +12,6 @@ spec fn is_sealed(network: Network, plan: Plan, area: [Bool]) -> Bool {
       flow = plan.flows.get(at) else 0
       (is_in(area, link.from) or not is_in(area, link.to) or flow >= link.capacity)
         and (is_in(area, link.to) or not is_in(area, link.from) or flow <= -link.back_capacity())
-    })
-    and (every at, junction in network.junctions {
-      not area[at] or (plan.intakes.get(at) else 0) >= junction.inflow
     })
 }
 
@@ -83,11 +80,11 @@ proof fn sealed_area_gets_no_more(
   require plan.intakes.size == network.junctions.size, conserves_water(network, requests, plan)
   require keeps_limits(network, requests, rival), conserves_water(network, requests, rival)
   require is_sealed(network, plan, area)
-  claim used_in(area, requests, rival) <= used_in(area, requests, plan)
+  claim used_in(area, requests, rival) - drawn_in(area, rival)
+    <= used_in(area, requests, plan) - drawn_in(area, plan)
 
   area_conserves_water(network, requests, plan, area)
   area_conserves_water(network, requests, rival, area)
-  prove drawn_in(area, rival) <= drawn_in(area, plan)
   prove brought_in(area, network, rival) <= brought_in(area, network, plan)
 }
 

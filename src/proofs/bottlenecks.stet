@@ -1,8 +1,8 @@
 // Why a bottleneck that encloses an area holds back the requests in it.
 //
-// The area is sealed by the bottleneck's own links and inflows, so it stays sealed when any others
-// are raised. Whatever more one request there got would come from another, and no lower rank there
-// has any to give.
+// The area is sealed by the bottleneck's own links, so it stays sealed when any others are raised.
+// Whatever more one request there got would come from a source that holds water back, or from
+// another request, and no lower rank there has any to give.
 part of audit
 
 spec fn zone_at(zoning: Zoning, junction: Int) -> Int { zoning.zone_of.get(junction) else -1 }
@@ -81,7 +81,9 @@ spec fn encloses(network: Network, plan: Plan, limit: Bottleneck, inside: [Bool]
       }
     })
     and (every at, junction in network.junctions {
-      if junction.counts_as_source() and is_in(inside, at) { limit.inflows.has(at) }
+      if junction.counts_as_source() and is_in(inside, at) {
+        limit.inflows.has(at) or limit.reserves.has(at)
+      }
     })
 }
 
@@ -110,12 +112,14 @@ proof fn widening_elsewhere_gains_nothing(
   require serves_none_below(requests[taker].rank, requests, plan, inside)
   require raises_only_others(network, wider, limit), gain(plan, rival, taker) > 0
   require keeps_limits(wider, requests, rival), conserves_water(wider, requests, rival)
+  require not takes_held_water(plan, rival, limit)
   claim any giver, request in requests {
     gain(plan, rival, giver) < 0 and request.rank <= requests[taker].rank
   }
 
   // The links and inflows that seal the area are the ones that weren't raised.
   prove is_sealed(wider, plan, inside)
+  prove drawn_in(inside, rival) <= drawn_in(inside, plan)
 
   sealed_area_gets_no_more(wider, requests, plan, rival, inside)
   gain_has_a_cost(requests, plan, rival, inside, taker)
@@ -140,7 +144,8 @@ proof fn enclosed_area_holds_back(
     if raises_only_others(network, wider, limit)
         and keeps_limits(wider, requests, rival)
         and conserves_water(wider, requests, rival)
-        and gain(plan, rival, taker) > 0 {
+        and gain(plan, rival, taker) > 0
+        and not takes_held_water(plan, rival, limit) {
       any giver, request in requests {
         gain(plan, rival, giver) < 0 and request.rank <= requests[taker].rank
       }

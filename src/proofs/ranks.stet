@@ -1,7 +1,9 @@
 // Why a plan whose needs hold can't be bettered for any rank.
 //
-// The area where a shortage of that rank, or a higher one, is felt is sealed, so no rival can use
-// more water there. All of that water goes to those ranks, and elsewhere they're served in full.
+// Take the area where a shortage of that rank or a higher one is felt, or a draw on a reserve
+// that's closed to it. It's sealed, and all its open water is drawn, so a rival can only use more
+// there by drawing on closed reserves. All of that water goes to those ranks, and elsewhere they're
+// served in full without such reserves.
 part of audit
 
 spec fn are_sound_needs(network: Network, requests: [Request], plan: Plan, needs: [Need?]) -> Bool {
@@ -11,7 +13,10 @@ spec fn are_sound_needs(network: Network, requests: [Request], plan: Plan, needs
         and (plan.flows[at] <= -link.back_capacity() or covers(needs[link.to], needs[link.from]))
     })
     and (every at, junction in network.junctions {
-      needs[at] is none or plan.intakes[at] >= junction.inflow
+      if needs[at] is some(need) {
+        from_plain(plan, at) >= plain_water(junction)
+          and (plan.intakes.get(at) else 0) >= open_water(junction, need.rank)
+      }
     })
     and (every at, request in requests {
       felt = needs[request.junction]
@@ -25,6 +30,7 @@ proof fn no_rival_does_better(
   requests: [Request],
   plan: Plan,
   needs: [Need?],
+  steps: [Step],
   rival: Plan,
   rank: Int,
 ) {
@@ -32,25 +38,40 @@ proof fn no_rival_does_better(
   require keeps_limits(network, requests, plan), conserves_water(network, requests, plan)
   require keeps_limits(network, requests, rival), conserves_water(network, requests, rival)
   require are_sound_needs(network, requests, plan, needs)
-  claim served_down_to(rank, requests, rival) <= served_down_to(rank, requests, plan)
+  require are_sound_steps(network, requests, plan, steps)
+  claim served_down_to(rank, requests, rival) - drawn_closed_to(rank, network, rival)
+    <= served_down_to(rank, requests, plan) - drawn_closed_to(rank, network, plan)
 
-  dry = needs.map(need => need is some(own) and own.rank <= rank)
+  dry = range_list(0, needs.size).map(
+    at => (needs[at] is some(need) and need.rank <= rank)
+      or (steps[at].reserve_rank is some(kept_for) and kept_for < rank)
+  )
   sealed_area_gets_no_more(network, requests, plan, rival, dry)
   prove served_down_to(rank, requests, rival) - used_in(dry, requests, rival)
     <= served_down_to(rank, requests, plan) - used_in(dry, requests, plan)
+  prove drawn_in(dry, rival) - drawn_closed_to(rank, network, rival)
+    <= drawn_in(dry, plan) - drawn_closed_to(rank, network, plan)
 }
 
-proof fn needs_settle_ranks(network: Network, requests: [Request], plan: Plan, needs: [Need?]) {
+proof fn needs_settle_ranks(
+  network: Network,
+  requests: [Request],
+  plan: Plan,
+  needs: [Need?],
+  steps: [Step],
+) {
   require is_valid_input(network, requests)
   require keeps_limits(network, requests, plan), conserves_water(network, requests, plan)
   require are_sound_needs(network, requests, plan, needs)
+  require are_sound_steps(network, requests, plan, steps)
   claim respects_ranks(network, requests, plan)
 
   prove every rival: Plan, rank: Int {
     if keeps_limits(network, requests, rival) and conserves_water(network, requests, rival) {
-      served_down_to(rank, requests, rival) <= served_down_to(rank, requests, plan)
+      served_down_to(rank, requests, rival) - drawn_closed_to(rank, network, rival)
+        <= served_down_to(rank, requests, plan) - drawn_closed_to(rank, network, plan)
     }
   } by {
-    no_rival_does_better(network, requests, plan, needs, rival, rank)
+    no_rival_does_better(network, requests, plan, needs, steps, rival, rank)
   }
 }

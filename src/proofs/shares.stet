@@ -1,7 +1,8 @@
 // Why a plan whose needs hold shares each rank's water in proportion.
 //
-// The area where a request's need, or a more urgent one, is felt is sealed. So whatever more it got
-// would come from another request there, and none of those can spare a unit.
+// The area where a request's need, or a more urgent one, is felt is sealed, and all the water there
+// that's open to it is drawn. So whatever more it got would come from a closed reserve, or from
+// another request there, and none of those can spare a unit.
 part of audit
 
 proof fn nobody_can_spare_more(
@@ -17,6 +18,7 @@ proof fn nobody_can_spare_more(
   require keeps_limits(network, requests, rival), conserves_water(network, requests, rival)
   require are_sound_needs(network, requests, plan, needs)
   require 0 <= taker < requests.size, gain(plan, rival, taker) > 0
+  require not takes_closed_water(network, plan, rival, requests[taker].rank)
   claim any giver in 0..requests.size {
     gain(plan, rival, giver) < 0 and not can_spare(requests, plan, giver, taker)
   }
@@ -24,6 +26,7 @@ proof fn nobody_can_spare_more(
   need = need_of(requests[taker], plan.deliveries[taker]) else return
   dry = needs.map(felt => covers(felt, need))
 
+  prove drawn_in(dry, rival) <= drawn_in(dry, plan)
   sealed_area_gets_no_more(network, requests, plan, rival, dry)
   gain_has_a_cost(requests, plan, rival, dry, taker)
 }
@@ -38,7 +41,8 @@ proof fn needs_settle_shares(network: Network, requests: [Request], plan: Plan, 
     if 0 <= taker < requests.size
         and keeps_limits(network, requests, rival)
         and conserves_water(network, requests, rival)
-        and gain(plan, rival, taker) > 0 {
+        and gain(plan, rival, taker) > 0
+        and not takes_closed_water(network, plan, rival, requests[taker].rank) {
       any giver in 0..requests.size {
         gain(plan, rival, giver) < 0 and not can_spare(requests, plan, giver, taker)
       }
