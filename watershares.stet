@@ -4,8 +4,8 @@ import ./src/bottlenecks { lists_shortfalls }
 import ./src/circles
 import ./src/network { Network, Problem, Request, is_first_problem, is_valid_input, validate }
 import ./src/plan {
-  Plan, conserves_water, has_no_circle, keeps_limits, names_every_limit, names_reached_limits,
-  respects_ranks, shares_in_proportion,
+  Plan, conserves_water, draws_in_sequence, has_no_circle, keeps_limits, names_every_limit,
+  names_reached_limits, respects_ranks, shares_in_proportion, spares_reserves,
 }
 import ./src/savings
 import ./src/sharing
@@ -21,6 +21,8 @@ export fn allocate(network: Network, requests: [Request]) -> Plan fails Problem 
   claim if succeeds { has_no_circle(network, result) }
   claim if succeeds { respects_ranks(network, requests, result) }
   claim if succeeds { shares_in_proportion(network, requests, result) }
+  claim if succeeds { draws_in_sequence(network, requests, result) }
+  claim if succeeds { spares_reserves(network, requests, result) }
   claim if succeeds {
     lists_shortfalls(requests, result.deliveries, result.shortfalls)
   }

@@ -15,10 +15,11 @@ import ./bottlenecks { Bottleneck }
 import ./catchment { Catchment }
 import ./network { Link, Network, Request, is_valid_input }
 import ./plan {
-  Plan, can_spare, conserves_water, drawn_closed_to, from_plain, from_reserve, gain, has_no_circle,
+  Plan, can_spare, conserves_water, delivers_the_same, drawn_closed_to, drawn_from_reserves,
+  drawn_up_to, draws_in_sequence, from_plain, from_reserve, gain, given_up_to, has_no_circle,
   holds_back, is_reached, is_stream, keeps_limits, names_every_limit, names_reached_limits,
   open_water, plain_water, raises_only_others, respects_ranks, served_down_to, shares_in_proportion,
-  takes_closed_water, takes_held_water, total_at,
+  spares_reserves, takes_closed_water, takes_held_water, total_at,
 }
 import ./position_set { PositionSet }
 import ./sequence { Step, first_step, plain_step, reserve_step }
@@ -123,6 +124,8 @@ pub fn is_fair(network: Network, requests: [Request], plan: Plan) -> Bool {
   proved require keeps_limits(network, requests, plan), conserves_water(network, requests, plan)
   claim if result { respects_ranks(network, requests, plan) }
   claim if result { shares_in_proportion(network, requests, plan) }
+  claim if result { draws_in_sequence(network, requests, plan) }
+  claim if result { spares_reserves(network, requests, plan) }
 
   needs = needs_within_reach(network, requests, plan)
   if not needs_hold(network, requests, plan, needs) { return false }
@@ -131,6 +134,7 @@ pub fn is_fair(network: Network, requests: [Request], plan: Plan) -> Bool {
   if not steps_hold(network, requests, plan, steps) { return false }
   proof needs_settle_ranks(network, requests, plan, needs, steps)
   proof needs_settle_shares(network, requests, plan, needs)
+  proof steps_settle_draws(network, requests, plan, steps)
   true
 }
 

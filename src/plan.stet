@@ -1,6 +1,7 @@
 // What the caller gets back, and the rules that it keeps.
 import ./bottlenecks { Bottleneck, Shortfall }
 import ./network { Junction, Network, Request }
+import ./sequence { Step }
 
 pub data Plan {
   // What each request gets.
@@ -126,6 +127,53 @@ pub spec fn takes_closed_water(network: Network, plan: Plan, rival: Plan, rank: 
 // Returns how much more the request would get from the rival than from the plan.
 pub spec fn gain(plan: Plan, rival: Plan, request: Int) -> Int {
   (rival.deliveries.get(request) else 0) - (plan.deliveries.get(request) else 0)
+}
+
+// Returns all that's drawn at this step of the sequence and the earlier ones.
+pub spec fn drawn_up_to(step: Step, network: Network, plan: Plan) -> Int {
+  range_list(0, network.junctions.size)
+    .sum(at => given_up_to(step, network.junctions[at], plan, at))
+}
+
+pub spec fn given_up_to(step: Step, junction: Junction, plan: Plan, at: Int) -> Int {
+  is_in_order = junction.order <= step.order
+  rank = step.reserve_rank else return if is_in_order { from_plain(plan, at) } else { 0 }
+  is_due = junction.reserve_rank > rank or (junction.reserve_rank == rank and is_in_order)
+  from_plain(plan, at) + if is_due { from_reserve(plan, at) } else { 0 }
+}
+
+pub spec fn drawn_from_reserves(network: Network, plan: Plan) -> Int {
+  range_list(0, network.junctions.size).sum(at => from_reserve(plan, at))
+}
+
+// No plan with the same deliveries draws more at any step and the earlier ones together. So it
+// can't draw more at one step without drawing less at an earlier one.
+pub spec fn draws_in_sequence(network: Network, requests: [Request], plan: Plan) -> Bool {
+  every rival: Plan, step: Step {
+    if delivers_the_same(network, requests, plan, rival) {
+      drawn_up_to(step, network, rival) <= drawn_up_to(step, network, plan)
+    }
+  }
+}
+
+// No plan with the same deliveries draws less from the reserves in all.
+pub spec fn spares_reserves(network: Network, requests: [Request], plan: Plan) -> Bool {
+  every rival: Plan {
+    if delivers_the_same(network, requests, plan, rival) {
+      drawn_from_reserves(network, rival) >= drawn_from_reserves(network, plan)
+    }
+  }
+}
+
+pub spec fn delivers_the_same(
+  network: Network,
+  requests: [Request],
+  plan: Plan,
+  rival: Plan,
+) -> Bool {
+  keeps_limits(network, requests, rival)
+    and conserves_water(network, requests, rival)
+    and rival.deliveries == plan.deliveries
 }
 
 // Each shortfall has a bottleneck, whose links are all full and whose inflows are all used up. The
