@@ -4,8 +4,8 @@ import ./src/bottlenecks { lists_shortfalls }
 import ./src/circles
 import ./src/network { Network, Problem, Request, is_first_problem, is_valid_input, validate }
 import ./src/plan {
-  Plan, conserves_water, draws_in_sequence, has_no_circle, keeps_limits, names_every_limit,
-  names_reached_limits, respects_ranks, shares_in_proportion, spares_reserves,
+  Plan, conserves_water, draws_in_sequence, has_no_circle, ignores_closed_reserves, keeps_limits,
+  names_every_limit, names_reached_limits, respects_ranks, shares_in_proportion, spares_reserves,
 }
 import ./src/savings
 import ./src/sharing
@@ -20,6 +20,7 @@ export fn allocate(network: Network, requests: [Request]) -> Plan fails Problem 
   claim if succeeds { conserves_water(network, requests, result) }
   claim if succeeds { has_no_circle(network, result) }
   claim if succeeds { respects_ranks(network, requests, result) }
+  claim if succeeds { ignores_closed_reserves(network, requests, result) }
   claim if succeeds { shares_in_proportion(network, requests, result) }
   claim if succeeds { draws_in_sequence(network, requests, result) }
   claim if succeeds { spares_reserves(network, requests, result) }

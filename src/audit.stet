@@ -17,9 +17,10 @@ import ./network { Link, Network, Request, is_valid_input }
 import ./plan {
   Plan, can_spare, conserves_water, delivers_the_same, drawn_closed_to, drawn_from_reserves,
   drawn_up_to, draws_in_sequence, from_plain, from_reserve, gain, given_up_to, has_no_circle,
-  holds_back, is_reached, is_stream, keeps_limits, names_every_limit, names_reached_limits,
-  open_water, plain_water, raises_only_others, respects_ranks, served_down_to, shares_in_proportion,
-  spares_reserves, takes_closed_water, takes_held_water, total_at,
+  holds_back, ignores_closed_reserves, is_reached, is_stream, keeps_limits, look_the_same_to,
+  names_every_limit, names_reached_limits, open_water, plain_water, raises_only_others,
+  respects_ranks, served_down_to, shares_in_proportion, spares_reserves, takes_closed_water,
+  takes_held_water, total_at,
 }
 import ./position_set { PositionSet }
 import ./sequence { Step, first_step, plain_step, reserve_step }
@@ -123,6 +124,7 @@ pub fn is_fair(network: Network, requests: [Request], plan: Plan) -> Bool {
   proved require is_valid_input(network, requests)
   proved require keeps_limits(network, requests, plan), conserves_water(network, requests, plan)
   claim if result { respects_ranks(network, requests, plan) }
+  claim if result { ignores_closed_reserves(network, requests, plan) }
   claim if result { shares_in_proportion(network, requests, plan) }
   claim if result { draws_in_sequence(network, requests, plan) }
   claim if result { spares_reserves(network, requests, plan) }

@@ -92,6 +92,36 @@ pub spec fn respects_ranks(network: Network, requests: [Request], plan: Plan) ->
   }
 }
 
+// The networks have the same links and the same water open to this rank. They may differ in their
+// orders, in their closed reserves, and in which of the open water is a reserve.
+pub spec fn look_the_same_to(rank: Int, network: Network, other: Network) -> Bool {
+  other.links == network.links
+    and other.junctions.size == network.junctions.size
+    and every at, junction in network.junctions {
+      open_water(other.junctions[at], rank) == open_water(junction, rank)
+    }
+}
+
+// Leaving aside what's drawn from the reserves closed to a rank, the higher ranks get all that they
+// could, and so do they and that rank together. That's so however large those reserves are, which
+// fixes what the rank gets in all (see `closed_reserves_change_nothing`).
+pub spec fn ignores_closed_reserves(network: Network, requests: [Request], plan: Plan) -> Bool {
+  every other: Network, rival: Plan, rank: Int {
+    if look_the_same_to(rank, network, other)
+        and keeps_limits(other, requests, rival)
+        and conserves_water(other, requests, rival) {
+      extra = drawn_closed_to(rank, other, rival) - drawn_closed_to(rank, network, plan)
+      served_down_to(rank - 1, requests, rival) <= served_down_to(rank - 1, requests, plan) + extra
+        and served_down_to(rank, requests, rival) <= served_down_to(rank, requests, plan) + extra
+    }
+  }
+}
+
+// Returns all that's delivered to the requests of this rank.
+pub spec fn served_at(rank: Int, requests: [Request], plan: Plan) -> Int {
+  served_down_to(rank, requests, plan) - served_down_to(rank - 1, requests, plan)
+}
+
 // The giver's rank is lower than the taker's. Or it's the same, and with one unit less, the giver
 // would still get as large a fraction of its request as the taker would with one more.
 pub spec fn can_spare(requests: [Request], plan: Plan, giver: Int, taker: Int) -> Bool {

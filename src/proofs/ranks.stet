@@ -25,32 +25,41 @@ spec fn are_sound_needs(network: Network, requests: [Request], plan: Plan, needs
     })
 }
 
+// The rival is a plan for the other network, and `last` is the lowest priority that's counted.
 proof fn no_rival_does_better(
   network: Network,
   requests: [Request],
   plan: Plan,
   needs: [Need?],
   steps: [Step],
+  other: Network,
   rival: Plan,
   rank: Int,
+  last: Int,
 ) {
   require is_valid_input(network, requests)
+  require look_the_same_to(rank, network, other), rank - 1 <= last <= rank
   require keeps_limits(network, requests, plan), conserves_water(network, requests, plan)
-  require keeps_limits(network, requests, rival), conserves_water(network, requests, rival)
+  require keeps_limits(other, requests, rival), conserves_water(other, requests, rival)
   require are_sound_needs(network, requests, plan, needs)
   require are_sound_steps(network, requests, plan, steps)
-  claim served_down_to(rank, requests, rival) - drawn_closed_to(rank, network, rival)
-    <= served_down_to(rank, requests, plan) - drawn_closed_to(rank, network, plan)
+  claim served_down_to(last, requests, rival) - drawn_closed_to(rank, other, rival)
+    <= served_down_to(last, requests, plan) - drawn_closed_to(rank, network, plan)
 
   dry = range_list(0, needs.size).map(
-    at => (needs[at] is some(need) and need.rank <= rank)
+    at => (needs[at] is some(need) and need.rank <= last)
       or (steps[at].reserve_rank is some(kept_for) and kept_for < rank)
   )
-  sealed_area_gets_no_more(network, requests, plan, rival, dry)
-  prove served_down_to(rank, requests, rival) - used_in(dry, requests, rival)
-    <= served_down_to(rank, requests, plan) - used_in(dry, requests, plan)
-  prove drawn_in(dry, rival) - drawn_closed_to(rank, network, rival)
-    <= drawn_in(dry, plan) - drawn_closed_to(rank, network, plan)
+  sealed_area_gets_no_more(other, requests, plan, rival, dry)
+  prove served_down_to(last, requests, rival) - used_in(dry, requests, rival)
+    <= served_down_to(last, requests, plan) - used_in(dry, requests, plan)
+  prove drawn_in(dry, rival) - drawn_closed_to(rank, other, rival) <= open_in(dry, rank, network)
+  prove drawn_in(dry, plan) - drawn_closed_to(rank, network, plan) >= open_in(dry, rank, network)
+}
+
+spec fn open_in(area: [Bool], rank: Int, network: Network) -> Int {
+  range_list(0, network.junctions.size)
+    .sum(at => if is_in(area, at) { open_water(network.junctions[at], rank) } else { 0 })
 }
 
 proof fn needs_settle_ranks(
@@ -65,6 +74,7 @@ proof fn needs_settle_ranks(
   require are_sound_needs(network, requests, plan, needs)
   require are_sound_steps(network, requests, plan, steps)
   claim respects_ranks(network, requests, plan)
+  claim ignores_closed_reserves(network, requests, plan)
 
   prove every rival: Plan, rank: Int {
     if keeps_limits(network, requests, rival) and conserves_water(network, requests, rival) {
@@ -72,6 +82,19 @@ proof fn needs_settle_ranks(
         <= served_down_to(rank, requests, plan) - drawn_closed_to(rank, network, plan)
     }
   } by {
-    no_rival_does_better(network, requests, plan, needs, steps, rival, rank)
+    no_rival_does_better(network, requests, plan, needs, steps, network, rival, rank, rank)
+  }
+
+  prove every other: Network, rival: Plan, rank: Int {
+    if look_the_same_to(rank, network, other)
+        and keeps_limits(other, requests, rival)
+        and conserves_water(other, requests, rival) {
+      extra = drawn_closed_to(rank, other, rival) - drawn_closed_to(rank, network, plan)
+      served_down_to(rank - 1, requests, rival) <= served_down_to(rank - 1, requests, plan) + extra
+        and served_down_to(rank, requests, rival) <= served_down_to(rank, requests, plan) + extra
+    }
+  } by {
+    no_rival_does_better(network, requests, plan, needs, steps, other, rival, rank, rank - 1)
+    no_rival_does_better(network, requests, plan, needs, steps, other, rival, rank, rank)
   }
 }
