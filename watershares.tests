@@ -206,6 +206,15 @@ fn items_planned(seed: u64, stretches: Int) -> Int {
   network.junctions.size + network.links.size + requests.size + named
 }
 
+// Plans a canal of up to 10,000 junctions with orders or reserves, and returns how many requests
+// fall short. test/savings.sh measures this.
+fn plan_with_savings(seed: u64) -> Int {
+  var rng = random.new(seed)
+  plain = long_canal(edit rng, 3332)
+  Case { network, requests } = with_savings(edit rng, plain)
+  allocate(network, requests).shortfalls.size
+}
+
 // Returns each kind of network, first as it is and then with orders or reserves.
 fn case_of_each_kind(seed: u64) -> List<Case> {
   var rng = random.new(seed)

@@ -29,7 +29,7 @@ dist/planner > dist/planner.txt
 diff hosts/c/planner.expected dist/planner.txt
 dist/planner 0 | grep -q "the river has no more to give"
 
-# In a wet year the river gives everything, and in a dry one the first rank needs the lake's reserve.
+# A full river gives everything, and with a low one the first rank needs the lake's reserve.
 dist/planner 9000 | grep -q "^lake  *600  *0  *0  *450$"
 dist/planner 2200 | grep -q "^lake  *600  *300  *150  *300$"
 
