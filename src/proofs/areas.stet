@@ -85,6 +85,8 @@ proof fn sealed_area_gets_no_more(
 
   area_conserves_water(network, requests, plan, area)
   area_conserves_water(network, requests, rival, area)
+
+  // The plan already brings in all that the links can carry.
   prove brought_in(area, network, rival) <= brought_in(area, network, plan)
 }
 

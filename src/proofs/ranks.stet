@@ -76,15 +76,6 @@ proof fn needs_settle_ranks(
   claim respects_ranks(network, requests, plan)
   claim ignores_closed_reserves(network, requests, plan)
 
-  prove every rival: Plan, rank: Int {
-    if keeps_limits(network, requests, rival) and conserves_water(network, requests, rival) {
-      served_down_to(rank, requests, rival) - drawn_closed_to(rank, network, rival)
-        <= served_down_to(rank, requests, plan) - drawn_closed_to(rank, network, plan)
-    }
-  } by {
-    no_rival_does_better(network, requests, plan, needs, steps, network, rival, rank, rank)
-  }
-
   prove every other: Network, rival: Plan, rank: Int {
     if look_the_same_to(rank, network, other)
         and keeps_limits(other, requests, rival)

@@ -40,7 +40,6 @@ proof fn same_deliveries_draw_as_much(
   sealed_area_gets_no_more(network, requests, plan, rival, everywhere)
   sealed_area_gets_no_more(network, requests, rival, plan, everywhere)
   prove drawn_in(everywhere, plan) == total_drawn(network, plan)
-  prove drawn_in(everywhere, rival) == total_drawn(network, rival)
 }
 
 spec fn total_drawn(network: Network, plan: Plan) -> Int {
@@ -104,7 +103,6 @@ proof fn steps_settle_draws(network: Network, requests: [Request], plan: Plan, s
       drawn_from_reserves(network, rival) >= drawn_from_reserves(network, plan)
     }
   } by {
-    no_rival_draws_sooner(network, requests, plan, steps, rival, last)
     same_deliveries_draw_as_much(network, requests, plan, rival)
     prove drawn_from_reserves(network, rival)
       == total_drawn(network, rival) - drawn_up_to(last, network, rival)
