@@ -5,19 +5,21 @@ None.
 
 ## Rules that must always hold
 1. No water appears or vanishes: what enters a junction leaves it or is used there, in whole units.
-2. No link carries more than its capacity, no pump runs backward, and no more is drawn than flows in.
+2. No link carries more than its capacity, no pump runs backward, and no more is drawn than flows
+   in.
 3. Nobody receives more than they requested.
 4. A lower priority never receives water that could have reduced a higher priority's shortage. No
-   water is left undrawn that could have reduced anyone's, except in a reserve that's closed to them.
+   water is left undrawn that could have reduced anyone's, except in a reserve that's closed to
+   them.
 5. Requests of one rank get the same fraction of what they asked for, to within a unit, unless the
    canals can't bring the one that's worse off any more of the water that's open to it.
 6. Every shortfall names its bottleneck, which leaves out no limit: the full links, the used-up
    inflows and the closed reserves that hold it back. Raising others can't get the request more,
    except at the cost of its own rank or a higher one.
-7. A reserve is a last resort. It never changes what a rank that it's closed to receives, and no plan
-   with the same deliveries draws less from the reserves in all.
-8. No plan with the same deliveries draws more at one step of the sequence without drawing less at an
-   earlier one.
+7. A reserve is a last resort. It never changes what a rank that it's closed to receives, and no
+   plan with the same deliveries draws less from the reserves in all.
+8. No plan with the same deliveries draws more at one step of the sequence without drawing less at
+   an earlier one.
 
 ## Other rules
 - Each junction has its own inflow, so an authority can have several intakes. Each link says whether
@@ -39,11 +41,11 @@ None.
   a request a unit, which goes to another of the same rank.
 - Links have no costs. Where several routes would do, the plan uses any of them, but the same input
   always gives the same plan, and no water runs in a circle.
-- A bottleneck names the limits nearest to the request, in the plan that's returned. If two canals in
-  a row are both full, the second is named, and widening it alone then shows the first.
-- A bottleneck's source is used up if it has given all its inflow, even as a reserve that's closed to
-  the request. Otherwise it holds water back, and the cause is `held_in_reserve`, whatever else the
-  bottleneck lists.
+- A bottleneck names the limits nearest to the request, in the plan that's returned. If two canals
+  in a row are both full, the second is named, and widening it alone then shows the first.
+- A bottleneck's source is used up if it has given all its inflow, even as a reserve that's closed
+  to the request. Otherwise it holds water back, and the cause is `held_in_reserve`, whatever else
+  the bottleneck lists.
 - A link with a capacity of 0 is closed, and a bottleneck names it as full, even if no source lies
   behind it. So a request that no source could ever reach can get the cause `full_links`.
 - Parallel links, a link from a junction to itself, and a request for 0 are all accepted.

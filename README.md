@@ -2,7 +2,8 @@
 A library, called from C, that divides scarce fresh water through a network of canals. You pass in
 the inflows, the capacities of canals and pumps, and ranked requests. It serves each rank in turn,
 shares a rank's shortage in proportion to what was asked for as far as the canals allow, and returns
-the deliveries, the flows and the bottleneck behind each shortfall.
+the deliveries, the flows and the bottleneck behind each shortfall. You can say which sources to
+draw first, and keep part of any for the high ranks.
 
 ## Build it, and try the demo
     stet release watershares.stet --lib c -o dist/c
@@ -41,16 +42,24 @@ int main(void) {
 The header, dist/c/watershares.h, explains every field.
 - Amounts are whole numbers of a unit that you choose. Use `INT64_MAX` for an inflow or a capacity
   that has no limit. All the requests together have to fit in an `int64_t`.
-- Junctions, links and requests are known by their positions. The lowest rank number is served first.
+- Junctions, links and requests are known by their positions. The lowest rank number is served
+  first.
 - A link is one-way, unless its `direction` is `watershares_Direction_two_way`.
-- A bottleneck lists the full links and used-up sources nearest to the request. It can't get more
-  unless one of them is raised, or its own rank or a higher one gives some up. Raising one isn't
-  always enough, since another limit may lie behind it, or a needier request may take the water.
+- A junction's `order` says when to draw on it, with the lowest first. Its `reserve` is the part of
+  its inflow that's only open to `reserve_rank` and higher priorities, as a last resort. So
+  `{.inflow = 600, .order = 2, .reserve = 450, .reserve_rank = 1}` is a lake that's spared while
+  order 1 will do, and keeps 450 for the dikes. The plan's `reserve_intakes` says how much of each
+  reserve is drawn, and NOTES.md has the exact sequence. All three may be left at 0.
+- A bottleneck lists the limits nearest to the request: full `links`, used-up `inflows`, and in
+  `reserves`, the sources that hold water back from it. It can't get more unless one of them is
+  raised or opened, or its own rank or a higher one gives some up. Raising one isn't always enough,
+  since another limit may lie behind it, or a needier request may take the water.
 - The library keeps no state, so threads can call it at once.
 
 On one core, networks of ten shapes with as many requests as junctions took up to 0.1 s at 10,000
-junctions, 4 s at 100,000, and 85 s and 700 MB at a million (hosts/c/large.c). These shapes are
-known to grow faster:
+junctions, 4 s at 100,000, and 85 s and 760 MB at a million (hosts/c/large.c). With an order and a
+reserve at every source they took about as long, and up to 1 GB. Of 22,000 drawn networks of 10,000
+junctions with orders and reserves, the slowest took 4 s. These shapes are known to grow faster:
 
 | Network | Junctions | Took |
 |-|-|-|
@@ -62,18 +71,26 @@ known to grow faster:
 ## What's proved, and what isn't
 **Checked on every call, by checks that are proved.** Any plan that you get back keeps these rules:
 - The water entering each junction equals the water leaving or used there.
-- No link exceeds its capacity, no one-way link runs backward, and no more is drawn than flows in.
+- No link exceeds its capacity, no one-way link runs backward, and no more is drawn than flows in,
+  whether from plain water or from a reserve.
 - Nobody receives more than they requested, or less than nothing.
 - Water never comes back to a junction that it has left.
 - For each rank, no other plan could bring it and the higher ranks more water in all, even by
-  leaving every lower rank dry.
+  leaving every lower rank dry, unless it drew that much more from reserves closed to that rank.
+- What a rank gets in all depends only on the water that's open to it. No order changes that total,
+  and nor does a reserve that's closed to the rank, or making an open one plain water.
+- No plan with the same deliveries draws more at any step of the sequence and the earlier ones
+  together, or less from the reserves in all.
 - Between any two requests of a rank, shares are in proportion to within a unit each, as far as the
-  canals allow. Any other plan that brings a request more takes water from a higher rank, or from a
-  peer that can't spare it. A peer can spare it if, with one unit less, it would still get as large
-  a fraction of its request as this one would with one unit more.
-- Every shortfall has a bottleneck. Its links are full, and its sources are used up.
-- No bottleneck leaves out a limit. However far you raise the other links and sources, the request
-  can only get more at the cost of its own rank or a higher one.
+  canals allow. Any other plan that brings a request more takes water from a higher rank, from a
+  reserve that's closed to it, or from a peer that can't spare it. A peer can spare it if, with one
+  unit less, it would still get as large a fraction of its request as this one would with one unit
+  more.
+- Every shortfall has a bottleneck. Its links are full, and its `inflows` are used up. Its
+  `reserves` have water left, and only in a reserve that's closed to the request.
+- No bottleneck leaves out a limit. However far you raise the other links and sources, and with all
+  the other reserves open, the request can only get more from a source that's listed as holding
+  water back, or at the cost of its own rank or a higher one.
 
 The search that makes the plan isn't proved. If it made one that failed a check, the call would
 abort. It also aborts if memory runs out or a `direction` is neither of its two values, and may if
@@ -104,12 +121,16 @@ if (status != watershares_RETURNED) {
 **Only tested:**
 - That every valid input gets a plan.
 - How long that takes. On 1,000 drawn canals, the work has to grow about as their size does
-  (test/growth.sh), and four networks of 100,000 junctions have a time limit
-  (hosts/c/long_canals.c).
+  (test/growth.sh), and 300 with orders and reserves have a limit on it (test/savings.sh). Four
+  networks of 100,000 junctions, and two of 10,000 sources that each have an order and a reserve,
+  have a time limit (hosts/c/long_canals.c).
 - That each delivery is its exact share rounded down or up, and who gets the odd units. The checks
   would let a large request gain or lose up to a unit for each of its small peers. This is compared
   with a slow model on networks of up to 6 junctions, and tried with amounts of any size where no
   canal limits them.
+- That orders and closed reserves leave each single delivery as it is, and not just its rank's
+  total. This is compared with the slow model, and with plans made without them on up to 60
+  junctions.
 - That a bottleneck names the nearest limits and no others, since the checks would accept one that
   also named a full link elsewhere. This is compared with a search of every set of junctions on
   networks of up to 6, and with a plain search on up to 60. The second also covers a bottleneck's
@@ -118,8 +139,8 @@ if (status != watershares_RETURNED) {
 - From C: the examples above, calls from several threads, and surviving a bad `direction` or a lack
   of memory. The limit of 2^29 isn't tested.
 
-The rules are stated exactly in src/plan.stet, in `lists_shortfalls` (src/bottlenecks.stet) and in
-`is_first_problem` (src/network.stet). To run the proofs and tests:
+The rules are stated exactly in src/plan.stet and proved.stet, in `lists_shortfalls`
+(src/bottlenecks.stet) and in `is_first_problem` (src/network.stet). To run the proofs and tests:
 
     stet prove --thorough
     stet test --thorough --scripts

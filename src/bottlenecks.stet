@@ -23,8 +23,8 @@ pub data Shortfall {
 // leads to the request from any source. With `held_in_reserve`, `reserves` has, and the others may.
 pub type Cause = full_links | low_inflow | links_and_inflow | no_source | held_in_reserve
 
-// Short of a new link or source, or of raising one of these, a request can only get more at the
-// cost of its own rank or a higher one.
+// Short of a new link or source, or of raising or opening one of these, a request can only get more
+// at the cost of its own rank or a higher one.
 pub data Bottleneck {
   cause: Cause,
   // The links that are full, in ascending order.
