@@ -1,12 +1,15 @@
 # Notes
 
 ## Open questions
-None.
+- Should a source's order, or a reserve, give way to save pumping? The ticket on pumps doesn't
+  mention them, so rules 7 and 8 come first. A river of order 1 is pumped up even if a lake of
+  order 2, or a reserve, could have come by canal. Sources with the same order leave the choice to
+  the plan.
 
 ## Rules that must always hold
 1. No water appears or vanishes: what enters a junction leaves it or is used there, in whole units.
-2. No link carries more than its capacity, no pump runs backward, and no more is drawn than flows
-   in.
+2. No link carries more than its capacity, no one-way link runs backward, and no more is drawn than
+   flows in.
 3. Nobody receives more than they requested.
 4. A lower priority never receives water that could have reduced a higher priority's shortage. No
    water is left undrawn that could have reduced anyone's, except in a reserve that's closed to
@@ -20,10 +23,13 @@ None.
    plan with the same deliveries draws less from the reserves in all.
 8. No plan with the same deliveries draws more at one step of the sequence without drawing less at
    an earlier one.
+9. Marking a link as pumped never changes what anybody receives.
+10. A plan pumps no more than it has to: no plan with the same deliveries that keeps rules 7 and 8
+    pumps less.
 
 ## Other rules
 - Each junction has its own inflow, so an authority can have several intakes. Each link says whether
-  it runs both ways.
+  it runs both ways, and whether it's pumped.
 - A reserve is the part of an inflow that's open only to its reserve rank and higher priorities. The
   rest is plain water. A reserve larger than the inflow covers all of it, and a reserve doesn't make
   a junction a source.
@@ -31,7 +37,7 @@ None.
   it were plain water. So a reserve is never spent on a dike to free river water for a farm.
 - The sequence of drawing is plain water by rising order, and then reserves by falling reserve rank
   number and, within one of those, by rising order. An order never changes a delivery. Sources that
-  tie may split their draw in any way.
+  tie split their draw in whichever way pumps least.
 - A junction's intake includes what's drawn from its reserve, which the plan also gives by itself.
 - Shares go by the amount requested, so a party that asks for more than it needs gets more. Vetting
   requests is left to the caller.
@@ -39,8 +45,11 @@ None.
   and in a tie to the earlier request. If a canal can't carry it, it goes to the next in line. So a
   request whose exact share is under one unit may get nothing, and one more unit of inflow can cost
   a request a unit, which goes to another of the same rank.
-- Links have no costs. Where several routes would do, the plan uses any of them, but the same input
-  always gives the same plan, and no water runs in a circle.
+- What a plan pumps is the sum of what its pumped links carry, in either direction, so water that
+  passes two counts twice. It's the whole network's sum that's least, and no rank has first call on
+  a free canal.
+- Where several choices pump equally little, the plan uses any of them, but the same input always
+  gives the same plan, and no water runs in a circle.
 - A bottleneck names the limits nearest to the request, in the plan that's returned. If two canals
   in a row are both full, the second is named, and widening it alone then shows the first.
 - A bottleneck's source is used up if it has given all its inflow, even as a reserve that's closed
@@ -51,5 +60,5 @@ None.
 - Parallel links, a link from a junction to itself, and a request for 0 are all accepted.
 - Of several problems in the input, the first is reported: junctions, then links, then requests. At
   one junction, a negative inflow comes before a negative reserve.
-- Networks have up to 10,000 junctions and a handful of reserve ranks, and every source may have its
-  own order. Larger ones are accepted.
+- Networks have up to 10,000 junctions, 500 pumped links and a handful of reserve ranks, and every
+  source may have its own order. Larger ones are accepted.
