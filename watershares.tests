@@ -2,15 +2,17 @@ import graph
 import random
 import ./src/bottlenecks { Bottleneck, Shortfall }
 import ./src/helpers {
-  Case, add_orders, ask, canal, network_of, positions, pump, random_case, random_links, unlimited,
-  with_orders, with_reserve, with_savings,
+  Case, add_orders, ask, network_of, one_way, positions, random_case, random_links, two_way,
+  unlimited, with_orders, with_reserve, with_savings,
 }
 import ./src/model
 import ./src/network { Junction, Link }
 
 test "only the water that's delivered is drawn" {
-  plan =
-    allocate(network_of([100, 0, 5], [pump(0, 1, 20), canal(1, 2, 50)]), [ask(1, 30), ask(0, 7)])
+  plan = allocate(network_of([100, 0, 5], [one_way(0, 1, 20), two_way(1, 2, 50)]), [
+    ask(1, 30),
+    ask(0, 7),
+  ])
   expect plan.deliveries == [25, 7] and plan.flows == [20, -5] and plan.intakes == [27, 0, 5]
 }
 
@@ -29,7 +31,7 @@ test describe {
 }
 
 test "of several problems, the first is reported" {
-  links = [pump(0, 1, 1), pump(0, 9, 1), pump(0, 1, -1)]
+  links = [one_way(0, 1, 1), one_way(0, 9, 1), one_way(0, 1, -1)]
   requests = [ask(0, 1), ask(9, 1), ask(0, -1)]
   expect allocate(network_of([0, -1, -1], links), requests) fails :negative_inflow(1)
   expect allocate(network_of([0, 0], links), requests) fails :link_to_nowhere(1)
@@ -53,7 +55,7 @@ test "a negative reserve is refused in its junction's turn, after a negative inf
 }
 
 test "a shortfall of one unit is listed, with its bottleneck" {
-  plan = allocate(network_of([9, 0], [pump(0, 1, 4)]), [ask(0, 2), ask(1, 5)])
+  plan = allocate(network_of([9, 0], [one_way(0, 1, 4)]), [ask(0, 2), ask(1, 5)])
   expect plan.shortfalls == [Shortfall { request: 1, missing: 1, bottleneck: 0 }]
   expect plan.bottlenecks == [Bottleneck { cause: :full_links, links: [0], inflows: [] }]
 }
@@ -61,9 +63,9 @@ test "a shortfall of one unit is listed, with its bottleneck" {
 test "a dry junction names every source upstream, when some of its links lead from the same one" {
   // Junction 4 can be fed by way of 1, 2 and 3, and any one of those has a source of its own.
   odd = each(1..=3)
-  var links = [1, 2, 3].map(from => pump(from, 4, 9))
+  var links = [1, 2, 3].map(from => one_way(from, 4, 9))
   for to in 1..=3 {
-    links.push(pump(if to == odd { 5 } else { 0 }, to, 9))
+    links.push(one_way(if to == odd { 5 } else { 0 }, to, 9))
   }
 
   plan = allocate(network_of([3, 0, 0, 0, 0, 3], links), [ask(0, 3), ask(5, 3), ask(4, 1, 2)])
@@ -117,7 +119,7 @@ fn dry_delta(edit rng: random.Rng) -> Case {
     }
 
     for _ in 0..rng.between(1, 4) {
-      network.links.push(pump(rng.between(max(at - 8, 0), at - 1), at, rng.between(1, 9)))
+      network.links.push(one_way(rng.between(max(at - 8, 0), at - 1), at, rng.between(1, 9)))
     }
   }
 
@@ -132,7 +134,7 @@ fn crowded_mesh(edit rng: random.Rng) -> Case {
   count = rng.between(10, 30)
   var network = network_of(List.filled_by(count, _ => rng.between(0, 9)), [])
   for _ in 0..3 * count {
-    network.links.push(canal(rng.below(count), rng.below(count), rng.between(1, 4)))
+    network.links.push(two_way(rng.below(count), rng.below(count), rng.between(1, 4)))
   }
 
   Case { network, requests: List.filled_by(count, at => ask(at, rng.between(0, 9))) }
@@ -179,8 +181,8 @@ fn long_canal(edit rng: random.Rng, stretches: Int) -> Case {
     for at in 1..=stretches {
       (a, b) = (at * width + from, at * width + to)
       capacity = if size == unlimited { size } else { size * trend.at(at, stretches) }
-      link = if is_reversed { pump(b, a, capacity) } else { pump(a, b, capacity) }
-      links.push(if is_two_way { canal(a, b, capacity) } else { link })
+      link = if is_reversed { one_way(b, a, capacity) } else { one_way(a, b, capacity) }
+      links.push(if is_two_way { two_way(a, b, capacity) } else { link })
     }
   }
 
@@ -189,7 +191,7 @@ fn long_canal(edit rng: random.Rng, stretches: Int) -> Case {
     (lane, spacing) = (rng.below(width), rng.between(1, 2))
     capacity = one_of(edit rng, [0, 10, unlimited])
     for at in 1..=stretches / spacing {
-      links.push(pump(hub, at * spacing * width + lane, capacity))
+      links.push(one_way(hub, at * spacing * width + lane, capacity))
     }
   }
 
@@ -322,7 +324,7 @@ test "where no canal limits them, shares of any size go by the largest remainder
   inflow = rng.between(0, wanted)
 
   var links = List<Link>(), inflows = List.filled(count, 0)
-  for to in 1..count { links.push(canal(rng.below(to), to, unlimited)) }
+  for to in 1..count { links.push(two_way(rng.below(to), to, unlimited)) }
   inflows[rng.below(count)] = inflow
 
   exact = requests.map(request => i128(request.amount) * inflow)
@@ -335,13 +337,13 @@ test "where no canal limits them, shares of any size go by the largest remainder
 
 test "a far river is drawn before a near lake, as far as the canals allow" {
   (capacity, intakes) = each((100, [80, 0, 0, 0]), (50, [50, 0, 30, 0]))
-  links = [pump(0, 1, 100), pump(1, 3, capacity), pump(2, 3, 100)]
+  links = [one_way(0, 1, 100), one_way(1, 3, capacity), one_way(2, 3, 100)]
   plan = allocate(with_orders(network_of([100, 0, 100, 0], links), [1, 0, 2]), [ask(3, 80, 0)])
   expect plan.deliveries == [80] and plan.intakes == intakes
 }
 
 test "the first source's water is rerouted, so that the second can give more" {
-  links = [pump(0, 3, 99), pump(0, 4, 99), pump(1, 3, 99), pump(2, 4, 99)]
+  links = [one_way(0, 3, 99), one_way(0, 4, 99), one_way(1, 3, 99), one_way(2, 4, 99)]
   network = with_orders(network_of([50, 50, 50, 0, 0], links), [1, 2, 3])
   plan = allocate(network, [ask(3, 50, 1), ask(4, 50, 2)])
   expect plan.deliveries == [50, 50]
@@ -349,7 +351,7 @@ test "the first source's water is rerouted, so that the second can give more" {
 }
 
 test "unlimited sources can be spared, whatever their orders are" {
-  links = [pump(0, 1, unlimited - 7), canal(1, 2, unlimited), pump(3, 2, 4)]
+  links = [one_way(0, 1, unlimited - 7), two_way(1, 2, unlimited), one_way(3, 2, 4)]
   orders = [Int.min_value(), Int.max_value(), Int.max_value(), 0]
   network = with_orders(network_of([unlimited; 4], links), orders)
   plan = allocate(network, [ask(2, unlimited, Int.max_value())])
@@ -377,7 +379,7 @@ test "a dike takes the plain water first, and then a reserve that the farms neve
 
 test "a reserve isn't spent on a dike to free river water for a farm" {
   (capacity, farm, lake) = each((100, 10, 0), (20, 40, 30))
-  links = [pump(0, 2, capacity), pump(1, 2, 100)]
+  links = [one_way(0, 2, capacity), one_way(1, 2, 100)]
   network = with_reserve(network_of([60, 100, 0], links), 1, 500, 1)
   plan = allocate(network, [ask(2, 50, 1), ask(0, 50, 2)])
   expect plan.deliveries == [50, farm]
@@ -387,7 +389,7 @@ test "a reserve isn't spent on a dike to free river water for a farm" {
 
 test "reserves are drawn from the largest reserve rank to the smallest, whatever their orders" {
   (first, deliveries, last_resort) = each((15, [15, 15, 0], 0), (35, [35, 0, 0], 5))
-  links = [pump(0, 3, 99), pump(1, 3, 99), pump(2, 3, 99)]
+  links = [one_way(0, 3, 99), one_way(1, 3, 99), one_way(2, 3, 99)]
   ordered = with_orders(network_of([20, 20, 10, 0], links), [1, 2, 3])
   network = with_reserve(with_reserve(ordered, 0, 20, 1), 1, 20, 2)
   plan = allocate(network, [ask(3, first, 1), ask(3, 25, 2), ask(3, 10, 3)])

@@ -1,7 +1,7 @@
 import ./bottlenecks { Shortfall }
-import ./helpers { ask, canal, network_of, pump, with_orders, with_reserve }
+import ./helpers { ask, network_of, one_way, two_way, with_orders, with_reserve }
 
-const polder = network_of([10, 0, 0], [pump(0, 1, 6), canal(2, 0, 5)])
+const polder = network_of([10, 0, 0], [one_way(0, 1, 6), two_way(2, 0, 5)])
 const asked: List<Request> = [ask(1, 7, 1), ask(2, 7, 2), ask(0, 1, 3)]
 
 fn plan_of(deliveries: [Int], flows: [Int], intakes: [Int]) -> Plan {
@@ -32,7 +32,8 @@ test "water that appears or vanishes is caught" {
 }
 
 test "water that runs in a circle is caught, and water that parts and meets again isn't" {
-  ring = network_of([0, 0, 0], [pump(0, 1, 9), pump(1, 2, 9), canal(0, 2, 9), canal(1, 1, 9)])
+  ring =
+    network_of([0, 0, 0], [one_way(0, 1, 9), one_way(1, 2, 9), two_way(0, 2, 9), two_way(1, 1, 9)])
   expect is_free_of_circles(ring, plan_of([], [2, 2, each(0, 2), 0], []))
   expect not is_free_of_circles(ring, plan_of([], [2, 2, -1, 0], []))
   expect not is_free_of_circles(ring, plan_of([], [0, 0, 0, each(1, -1)], []))
@@ -50,7 +51,7 @@ test "water that goes to a lower rank, or stays undrawn, is caught" {
 // Returns whether it's fair to split 30 this way, between a request for 20 and one for 40 that's
 // behind a pump.
 fn is_fair_split(near: Int, capacity: Int) -> Bool {
-  network = network_of([30, 0], [pump(0, 1, capacity)])
+  network = network_of([30, 0], [one_way(0, 1, capacity)])
   far = 30 - near
   is_fair(network, [ask(0, 20), ask(1, 40)], plan_of([near, far], [far], [30, 0]))
 }
@@ -152,7 +153,7 @@ test "a bottleneck that leaves out a closed reserve is caught" {
 // Returns whether it's fair to draw 10 this way from two sources, of which the far one is behind a
 // pump that carries up to 7. Each has an inflow of 8.
 fn is_fair_draw(sources: Network, far: Int, reserve_intakes: [Int]) -> Bool {
-  network = Network { ..sources, links: [pump(1, 0, 7)] }
+  network = Network { ..sources, links: [one_way(1, 0, 7)] }
   is_fair(network, [ask(0, 10)], Plan { ..plan_of([10], [far], [10 - far, far]), reserve_intakes })
 }
 
@@ -178,7 +179,8 @@ test "a reserve that's drawn before plain water, or before a less guarded reserv
 test "a reserve that goes to a lower rank, or frees other water for it, is caught" {
   expect not is_fair(lake, dike_and_farm, lake_plan(8, 2, 4))
 
-  network = with_reserve(network_of([60, 100, 0], [pump(0, 2, 99), pump(1, 2, 99)]), 1, 100, 1)
+  network =
+    with_reserve(network_of([60, 100, 0], [one_way(0, 2, 99), one_way(1, 2, 99)]), 1, 100, 1)
   spent = each(0, 1, 40)
   drawn = plan_of([50, 10 + spent], [50 - spent, spent], [60, spent, 0])
   plan = Plan { ..drawn, reserve_intakes: [0, spent, 0] }

@@ -82,10 +82,11 @@ pub fn explain(
 // A zone is a set of junctions that could all send each other water, and so have one catchment.
 type Zone {
   sources: List<Int> = [],
-  // Its links with other zones that are full or closed, apart from the closed pumps that lead out.
+  // Its links with other zones that are full or closed, apart from the closed one-way links that
+  // lead out.
   borders: List<Int> = [],
-  // Whether a closed pump leads out.
-  has_closed_pump: Bool = false,
+  // Whether a closed one-way link leads out.
+  has_closed_outlet: Bool = false,
   // The other zones that could send water straight here, or by way of idle zones.
   feeders: List<Int> = [],
   // A zone upstream that's known to have the same bottleneck.
@@ -112,8 +113,8 @@ fn Survey.of(network: Network, flows: [Int], intakes: [Int]) -> Survey {
     if from == to or flows[at].abs() < link.capacity { continue }
 
     zones[to].borders.push(at)
-    if is_closed_pump(link) {
-      zones[from].has_closed_pump = true
+    if is_closed_one_way(link) {
+      zones[from].has_closed_outlet = true
     } else {
       zones[from].borders.push(at)
     }
@@ -124,7 +125,7 @@ fn Survey.of(network: Network, flows: [Int], intakes: [Int]) -> Survey {
   Survey { links: network.links, has_water_left, zone_of, zones }
 }
 
-fn is_closed_pump(link: Link) -> Bool { link.direction is :one_way and link.capacity == 0 }
+fn is_closed_one_way(link: Link) -> Bool { link.direction is :one_way and link.capacity == 0 }
 
 // A zone with no sources and no full or closed links is idle, and adds no limit to those of its
 // feeders. So if they share a bottleneck, it does too, and can be left out of every catchment.
@@ -133,7 +134,7 @@ fn skip_idle_zones(edit zones: [Zone]) {
   for at in reverse 0..zones.size {
     origins = zones[at].feeders.map(feeder => zones[feeder].same_as else feeder)
     edit zone = zones[at]
-    is_idle = zone.sources.is_empty() and zone.borders.is_empty() and not zone.has_closed_pump
+    is_idle = zone.sources.is_empty() and zone.borders.is_empty() and not zone.has_closed_outlet
     if is_idle and origins.first() is some(origin) and origins.all(other => other == origin) {
       zone.same_as = origin
     }
@@ -153,7 +154,7 @@ fn Survey.bottlenecks_at(self, junctions: [Int]) -> (List<Size>, List<Bottleneck
     links: PositionSet(@links.size),
     inflows: PositionSet(@zone_of.size),
     reserves: PositionSet(@zone_of.size),
-    closed_pumps: Watchlist(@zones.size, @links.size),
+    closed_one_ways: Watchlist(@zones.size, @links.size),
   }
 
   var found = Map<Bottleneck, Size>(), found_at = List.filled(@zones.size, 0)
@@ -185,7 +186,7 @@ type Limits {
   links: PositionSet,
   inflows: PositionSet,
   reserves: PositionSet,
-  closed_pumps: Watchlist,
+  closed_one_ways: Watchlist,
 }
 
 // Allows for a zone that has joined or left the catchment. Returns whether that changed anything.
@@ -197,12 +198,12 @@ fn Limits.update(edit self, survey: Survey, catchment: Catchment, number: Int) -
     list.put(source, catchment.has(number))
   }
 
-  var borders = @closed_pumps.take_all(number)
+  var borders = @closed_one_ways.take_all(number)
   borders.extend(zone.borders)
   for at in borders {
     link = survey.links[at]
     (from, to) = (survey.zone_of[link.from], survey.zone_of[link.to])
-    if catchment.has(to) and is_closed_pump(link) { @closed_pumps.add(from, at) }
+    if catchment.has(to) and is_closed_one_way(link) { @closed_one_ways.add(from, at) }
 
     leads_in =
       catchment.has(from) != catchment.has(to) and (catchment.has(to) or link.direction is :two_way)

@@ -1,6 +1,7 @@
 import random
 import ./helpers {
-  ask, canal, is_in, leads_into, most_water_in, network_of, positions, pump, random_case, used_in,
+  ask, is_in, leads_into, most_water_in, network_of, one_way, positions, random_case, two_way,
+  used_in,
 }
 import ./sharing
 import /watershares
@@ -16,44 +17,44 @@ fn limit_at(junction: Int, network: Network) -> Bottleneck {
 }
 
 test "a narrow canal is named, however far upstream, and whichever way it's drawn" {
-  narrow = each(pump(0, 1, 10), canal(1, 0, 10))
-  expect limit_at(3, network_of([500, 0, 0, 0], [pump(1, 2, 50), narrow, pump(2, 3, 50)]))
+  narrow = each(one_way(0, 1, 10), two_way(1, 0, 10))
+  expect limit_at(3, network_of([500, 0, 0, 0], [one_way(1, 2, 50), narrow, one_way(2, 3, 50)]))
     == Bottleneck { cause: :full_links, links: [1], inflows: [] }
 }
 
 test "a low inflow is named" {
-  expect limit_at(1, network_of([10, 0], [pump(0, 1, 50)]))
+  expect limit_at(1, network_of([10, 0], [one_way(0, 1, 50)]))
     == Bottleneck { cause: :low_inflow, links: [], inflows: [0] }
 }
 
 test "a source that has run dry is named" {
-  var network = network_of([0, 0, 5], [pump(0, 1, 50), pump(2, 1, 50)])
+  var network = network_of([0, 0, 5], [one_way(0, 1, 50), one_way(2, 1, 50)])
   network.junctions[0].is_source = true
   expect limit_at(1, network) == Bottleneck { cause: :low_inflow, links: [], inflows: [0, 2] }
 }
 
 test "a pump that's out of service is named, along with the inflow that remains" {
-  expect limit_at(1, network_of([500, 5], [pump(0, 1, 0)]))
+  expect limit_at(1, network_of([500, 5], [one_way(0, 1, 0)]))
     == Bottleneck { cause: :links_and_inflow, links: [0], inflows: [1] }
 }
 
 test "a junction that water can only leave has no source" {
-  expect limit_at(1, network_of([500, 0], [pump(1, 0, 50)]))
+  expect limit_at(1, network_of([500, 0], [one_way(1, 0, 50)]))
     == Bottleneck { cause: :no_source, links: [], inflows: [] }
 }
 
 test "of two full canals in a row, the nearer is named" {
-  expect limit_at(2, network_of([500, 0, 0], [pump(0, 1, 10), pump(1, 2, 10)])).links == [1]
+  expect limit_at(2, network_of([500, 0, 0], [one_way(0, 1, 10), one_way(1, 2, 10)])).links == [1]
 }
 
 test "a closed pump isn't named for the dry junction that it would drain" {
-  network = network_of([10, 0], [pump(0, 1, 50), pump(1, 0, 0)])
+  network = network_of([10, 0], [one_way(0, 1, 50), one_way(1, 0, 0)])
   (shortfalls, limits) = explained(network, [ask(0, 10), ask(1, 5, 2)])
   expect limits[shortfalls[0].bottleneck].links.is_empty()
 }
 
 test "requests with the same bottleneck share it, and one that's met has none" {
-  network = network_of([10, 0, 0], [pump(0, 1, 50), pump(0, 2, 50)])
+  network = network_of([10, 0, 0], [one_way(0, 1, 50), one_way(0, 2, 50)])
   (shortfalls, limits) = explained(network, [ask(0, 4), ask(1, 9, 2), ask(2, 5, 3)])
   expect shortfalls == [
     Shortfall { request: 1, missing: 3, bottleneck: 0 },
@@ -63,7 +64,7 @@ test "requests with the same bottleneck share it, and one that's met has none" {
 }
 
 test "a source with water left holds it back, which is the cause whatever else is named" {
-  links = [pump(3, 1, 50), pump(0, 1, 50), pump(2, 1, 50), pump(4, 1, 2)]
+  links = [one_way(3, 1, 50), one_way(0, 1, 50), one_way(2, 1, 50), one_way(4, 1, 2)]
   network = network_of([9, 0, 5, 7, 99], links)
   (_, limits) = explain(network, [ask(1, 100)], [15], [0, 8, 5, 2], [8, 0, 5, 0, 2])
   expect limits

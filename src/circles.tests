@@ -1,5 +1,5 @@
 import random
-import ./helpers { canal, pump, random_links }
+import ./helpers { one_way, random_links, two_way }
 
 fn without_circles(junction_count: Size, links: [Link], take flows: List<Int>) -> List<Int> {
   remove(junction_count, links, edit flows)
@@ -7,17 +7,17 @@ fn without_circles(junction_count: Size, links: [Link], take flows: List<Int>) -
 }
 
 test "two pumps don't work against each other" {
-  expect without_circles(2, [pump(0, 1, 9), pump(1, 0, 9)], [7, 3]) == [4, 0]
+  expect without_circles(2, [one_way(0, 1, 9), one_way(1, 0, 9)], [7, 3]) == [4, 0]
 }
 
 test "a circle may run backward through a canal" {
-  links = [pump(0, 1, 9), pump(1, 2, 9), canal(0, 2, 9)]
+  links = [one_way(0, 1, 9), one_way(1, 2, 9), two_way(0, 2, 9)]
   expect without_circles(3, links, [5, 5, -2]) == [3, 3, 0]
   expect without_circles(3, links, [5, 5, 2]) == [5, 5, 2]
 }
 
 test "a canal from a junction to itself is a circle, whichever way it runs" {
-  expect without_circles(1, [canal(0, 0, 9)], [each(3, -3)]) == [0]
+  expect without_circles(1, [two_way(0, 0, 9)], [each(3, -3)]) == [0]
 }
 
 test "no circle is left, no flow grows, and no junction gains or loses" (seed: u64) {

@@ -19,9 +19,9 @@ pub fn with_reserve(take network: Network, junction: Int, reserve: Int, rank: In
   network
 }
 
-pub fn pump(from: Int, to: Int, capacity: Int) -> Link { Link { from, to, capacity } }
+pub fn one_way(from: Int, to: Int, capacity: Int) -> Link { Link { from, to, capacity } }
 
-pub fn canal(from: Int, to: Int, capacity: Int) -> Link {
+pub fn two_way(from: Int, to: Int, capacity: Int) -> Link {
   Link { from, to, capacity, direction: :two_way }
 }
 
@@ -41,7 +41,9 @@ pub fn random_links(
     from = rng.below(junction_count)
     to = rng.below(junction_count)
     capacity = rng.between(0, widest)
-    links.push(if rng.chance(0.4) { canal(from, to, capacity) } else { pump(from, to, capacity) })
+    links.push(
+      if rng.chance(0.4) { two_way(from, to, capacity) } else { one_way(from, to, capacity) }
+    )
   }
 
   links

@@ -1,23 +1,23 @@
 import random
-import ./helpers { canal, capacity_into, is_in, pump, random_links, unlimited }
+import ./helpers { capacity_into, is_in, one_way, random_links, two_way, unlimited }
 
 test "only the water that's lacking is moved" {
-  expect route([pump(0, 1, 9), pump(1, 2, 9)], [8, -2, -3], 1) == :routed([5, 3])
+  expect route([one_way(0, 1, 9), one_way(1, 2, 9)], [8, -2, -3], 1) == :routed([5, 3])
 }
 
-test "a canal runs backward, and a pump doesn't" {
-  expect route([canal(0, 1, 9)], [-4, 4], 1) == :routed([-4])
-  expect route([pump(0, 1, 9)], [-4, 4], 1) == :blocked([true, false])
+test "a two-way link runs backward, and a one-way link doesn't" {
+  expect route([two_way(0, 1, 9)], [-4, 4], 1) == :routed([-4])
+  expect route([one_way(0, 1, 9)], [-4, 4], 1) == :blocked([true, false])
 }
 
 test "water is taken back from a junction that can get it elsewhere" {
-  links = [pump(0, 2, 1), pump(0, 3, 1), pump(1, 2, 1)]
+  links = [one_way(0, 2, 1), one_way(0, 3, 1), one_way(1, 2, 1)]
   expect route(links, [1, 1, -1, -1], 1) == :routed([0, 1, 1])
 }
 
 test "the largest capacity can be cut into the most parts" {
   most = i128(unlimited) * unlimited
-  expect route([canal(0, 1, unlimited)], [most, -most], unlimited) == :routed([most])
+  expect route([two_way(0, 1, unlimited)], [most, -most], unlimited) == :routed([most])
 }
 
 // Returns what a set of junctions has to spare when every link into it is full.

@@ -1,5 +1,5 @@
 import random
-import ./helpers { ask, canal, network_of, pump, random_case, unlimited }
+import ./helpers { ask, network_of, one_way, random_case, two_way, unlimited }
 import ./model
 
 // Returns the deliveries when every request is at one junction.
@@ -8,7 +8,7 @@ fn from_pool(inflow: Int, requests: [Request]) -> List<Int> {
 }
 
 test "with enough water, each request gets what it asked for and no more" {
-  network = network_of([100, 0, 0], [pump(0, 1, 50), canal(2, 1, 50)])
+  network = network_of([100, 0, 0], [one_way(0, 1, 50), two_way(2, 1, 50)])
   expect divide(network, [ask(1, 10), ask(2, 20, 2), ask(2, 0)])
     == Division { deliveries: [10, 20, 0], flows: [30, -20] }
 }
@@ -28,29 +28,29 @@ test "odd units go to the largest remainders, and then to the earlier request" {
 }
 
 test "an odd unit that a canal can't carry goes to the next in line" {
-  network = network_of([2, 0], [pump(0, 1, 1)])
+  network = network_of([2, 0], [one_way(0, 1, 1)])
   expect divide(network, [ask(1, 1), ask(1, 1), ask(0, 1), ask(0, 1)]).deliveries == [1, 0, 1, 0]
 }
 
 test "what a narrow canal can't carry is shared among the others" {
-  network = network_of([100, 0, 0], [pump(0, 1, 10), pump(0, 2, 100)])
+  network = network_of([100, 0, 0], [one_way(0, 1, 10), one_way(0, 2, 100)])
   requests = [ask(1, 100), ask(2, 100), ask(0, 50)]
   expect divide(network, requests) == Division { deliveries: [10, 60, 30], flows: [10, 60] }
 }
 
 test "a lower rank gets the water that can't reach a higher one" {
-  network = network_of([30, 0], [pump(0, 1, 10)])
+  network = network_of([30, 0], [one_way(0, 1, 10)])
   expect divide(network, [ask(1, 25, 1), ask(0, 25, 2)]).deliveries == [10, 20]
 }
 
 test "a higher rank takes the long way round, if that leaves water for a lower one" {
-  network = network_of([10, 10, 0, 0], [pump(0, 2, 10), pump(1, 3, 10), pump(3, 2, 10)])
+  network = network_of([10, 10, 0, 0], [one_way(0, 2, 10), one_way(1, 3, 10), one_way(3, 2, 10)])
   expect divide(network, [ask(2, 10, 1), ask(0, 10, 2)])
     == Division { deliveries: [10, 10], flows: [0, 10, 10] }
 }
 
 test "halving the ranks settles the higher ones where it can, and drops the lower elsewhere" {
-  network = network_of([30, 0], [pump(0, 1, 10)])
+  network = network_of([30, 0], [one_way(0, 1, 10)])
   basin = Basin.whole(network, [ask(0, 5, 1), ask(1, 25, 2), ask(1, 9, 3), ask(0, 25, 4)])
   expect basin.middle_rank() == 3
 
@@ -63,10 +63,11 @@ test "halving the ranks settles the higher ones where it can, and drops the lowe
 
 test "the largest amounts are shared exactly" {
   half = unlimited / 2
-  network = network_of([unlimited - 1, 0], [canal(0, 1, unlimited)])
+  network = network_of([unlimited - 1, 0], [two_way(0, 1, unlimited)])
   expect divide(network, [ask(1, half), ask(1, half + 1)]).deliveries == [half, half]
 
-  lakes = network_of([unlimited, unlimited, 0], [canal(0, 2, unlimited), canal(2, 1, unlimited)])
+  lakes =
+    network_of([unlimited, unlimited, 0], [two_way(0, 2, unlimited), two_way(2, 1, unlimited)])
   expect divide(lakes, [ask(2, unlimited)]).deliveries == [unlimited]
 }
 

@@ -1,6 +1,7 @@
-// The empty pumps that need another look when the zone that they draw from joins or leaves an area.
+// The empty one-way links that need another look when the zone that they draw from joins or leaves
+// an area.
 //
-// Such a pump only matters while the zone that it leads to is inside. A river may have thousands,
+// Such a link only matters while the zone that it leads to is inside. A river may have thousands,
 // so looking at them all each time would be slow.
 pub type Watchlist {
   // The zone that each link is listed under, if any.

@@ -94,7 +94,7 @@ fn requests_by_bottleneck(plan: Plan) -> List<List<Size>> {
 type Zoning { zone_of: List<u32>, zones: List<Zone> }
 
 type Zone {
-  // Its links with other zones, apart from the empty pumps that lead out.
+  // Its links with other zones, apart from the empty one-way links that lead out.
   borders: List<Int> = [],
   sources: List<Int> = [],
   // The lowest priority that gets any water here.
@@ -113,7 +113,7 @@ fn Zoning.of(network: Network, requests: [Request], plan: Plan) -> Zoning {
     if from == to { continue }
 
     zones[to].borders.push(at)
-    if not is_empty_pump(link, plan.flows[at]) { zones[from].borders.push(at) }
+    if not is_empty_one_way(link, plan.flows[at]) { zones[from].borders.push(at) }
   }
 
   for at, junction in network.junctions {
@@ -128,7 +128,7 @@ fn Zoning.of(network: Network, requests: [Request], plan: Plan) -> Zoning {
   Zoning { zone_of, zones }
 }
 
-fn is_empty_pump(link: Link, flow: Int) -> Bool { link.direction is :one_way and flow == 0 }
+fn is_empty_one_way(link: Link, flow: Int) -> Bool { link.direction is :one_way and flow == 0 }
 
 // Returns a graph with an edge from each zone to each that could send water straight to it.
 fn Zoning.feeders(self, network: Network, plan: Plan) -> graph.Graph {
@@ -164,9 +164,10 @@ fn Limits.empty(network: Network) -> Limits {
 // Some zones, with all that the check needs to know of them.
 type Area {
   has_zone: List<Bool>,
-  // The links across its edge, apart from the empty pumps that lead out, and the sources inside.
+  // The links across its edge, apart from the empty one-way links that lead out, and the sources
+  // inside.
   limits: Limits,
-  empty_pumps: Watchlist,
+  empty_one_ways: Watchlist,
   // The last rank and the number of each zone that gets water.
   last_ranks: SortedMap<(Int, Int), ()> = SortedMap(),
 }
@@ -175,7 +176,7 @@ fn Area.empty(network: Network, zoning: Zoning) -> Area {
   Area {
     has_zone: List.filled(zoning.zones.size, false),
     limits: Limits.empty(network),
-    empty_pumps: Watchlist(zoning.zones.size, network.links.size),
+    empty_one_ways: Watchlist(zoning.zones.size, network.links.size),
   }
 }
 
@@ -197,7 +198,7 @@ fn Area.put(
 
   zone = zoning.zones[number]
   @has_zone[number] = is_inside
-  var borders = @empty_pumps.take_all(number)
+  var borders = @empty_one_ways.take_all(number)
   borders.extend(zone.borders)
   for done, at in borders {
     invariant every other in 0..network.links.size {
@@ -206,9 +207,9 @@ fn Area.put(
 
     link = network.links[at]
     (has_from, has_to) = (@has(zoning, link.from), @has(zoning, link.to))
-    is_empty = is_empty_pump(link, plan.flows[at])
+    is_empty = is_empty_one_way(link, plan.flows[at])
     @limits.links.put(at, has_from != has_to and (has_to or not is_empty))
-    if has_to and is_empty { @empty_pumps.add(zoning.zone_of[link.from], at) }
+    if has_to and is_empty { @empty_one_ways.add(zoning.zone_of[link.from], at) }
   }
 
   for done, source in zone.sources {

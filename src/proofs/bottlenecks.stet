@@ -15,7 +15,8 @@ spec fn is_sound_zoning(network: Network, requests: [Request], plan: Plan, zonin
   (every at, link in network.links {
     zone_at(zoning, link.from) == zone_at(zoning, link.to)
       or (has_border(zoning, link.to, at)
-        and (is_empty_pump(link, plan.flows.get(at) else 0) or has_border(zoning, link.from, at)))
+        and (is_empty_one_way(link, plan.flows.get(at) else 0)
+          or has_border(zoning, link.from, at)))
   })
     and (every at, junction in network.junctions {
       not junction.counts_as_source()
@@ -32,21 +33,21 @@ spec fn is_in_area(zoning: Zoning, area: Area, junction: Int) -> Bool {
   is_in(area.has_zone, zone_at(zoning, junction))
 }
 
-// The link crosses the edge of an area, and isn't an empty pump that leads out.
+// The link crosses the edge of an area, and isn't an empty one-way link that leads out.
 spec fn crosses(link: Link, flow: Int, has_from: Bool, has_to: Bool) -> Bool {
-  has_from != has_to and (has_to or not is_empty_pump(link, flow))
+  has_from != has_to and (has_to or not is_empty_one_way(link, flow))
 }
 
-// The area lists the link if it crosses the edge, and watches it if it's an empty pump that leads
-// to one of the area's zones from any other zone.
+// The area lists the link if it crosses the edge, and watches it if it's an empty one-way link that
+// leads to one of the area's zones from any other zone.
 spec fn lists_link(network: Network, plan: Plan, zoning: Zoning, area: Area, at: Int) -> Bool {
   link = network.links.get(at) else return true
   flow = plan.flows.get(at) else 0
   (has_from, has_to) = (is_in_area(zoning, area, link.from), is_in_area(zoning, area, link.to))
   from = zone_at(zoning, link.from)
   (area.limits.links.members.has(at) or not crosses(link, flow, has_from, has_to))
-    and (area.empty_pumps.has(from, at)
-      or not (has_to and is_empty_pump(link, flow) and from != zone_at(zoning, link.to)))
+    and (area.empty_one_ways.has(from, at)
+      or not (has_to and is_empty_one_way(link, flow) and from != zone_at(zoning, link.to)))
 }
 
 spec fn lists_source(network: Network, zoning: Zoning, area: Area, at: Int) -> Bool {
