@@ -7,12 +7,14 @@ import ./src/plan {
   Plan, conserves_water, draws_in_sequence, has_no_circle, ignores_closed_reserves, keeps_limits,
   names_every_limit, names_reached_limits, respects_ranks, shares_in_proportion, spares_reserves,
 }
+import ./src/pumping
 import ./src/savings
 import ./src/sharing
 
 // Serves each rank in turn with all the water that can reach it, and shares a rank's shortage in
 // proportion to its requests, as far as the links allow. It draws on the sources in their order,
-// and on reserves last. It keeps nothing between calls.
+// and on reserves last. Where that leaves a choice, it pumps as little as it can. It keeps nothing
+// between calls.
 export fn allocate(network: Network, requests: [Request]) -> Plan fails Problem {
   claim succeeds == is_valid_input(network, requests)
   claim if fails problem { is_first_problem(network, requests, problem) }
@@ -58,7 +60,13 @@ fn draw_up(network: Network, requests: [Request]) -> Plan {
   var division = sharing.divide(network, savings.add_to(requests, network))
   division.deliveries.truncate(requests.size)
   circles.remove(network.junctions.size, network.links, edit division.flows)
-  intakes = intakes_for(network, requests, division)
+  var intakes = intakes_for(network, requests, division)
+  if network.runs_a_pump(division.flows) {
+    pumping.minimize(network, intakes, edit division.flows)
+    circles.remove(network.junctions.size, network.links, edit division.flows)
+    intakes = intakes_for(network, requests, division)
+  }
+
   reserve_intakes =
     List.filled_by(intakes.size, at => max(intakes[at] - network.junctions[at].plain(), 0))
   (shortfalls, limits) =

@@ -2,7 +2,7 @@ import graph
 import random
 import ./src/bottlenecks { Bottleneck, Shortfall }
 import ./src/helpers {
-  Case, add_orders, ask, network_of, one_way, positions, random_case, random_links, two_way,
+  Case, add_orders, ask, network_of, one_way, positions, pumped, random_case, random_links, two_way,
   unlimited, with_orders, with_reserve, with_savings,
 }
 import ./src/model
@@ -461,4 +461,76 @@ test "each step and the earlier ones give all that the plain model says they can
       expect drawn == model.most_from(water, case, plan.deliveries)
     }
   }
+}
+
+// Returns a network with a pump straight to junction 2, and a canal that gets there by way of 1.
+fn polder(pump: Int, last_canal: Int) -> Network {
+  links = [pumped(one_way(0, 2, pump)), one_way(0, 1, 100), one_way(1, 2, last_canal)]
+  network_of([100, 0, 0], links)
+}
+
+test "a pump only carries what a longer canal can't" {
+  (capacity, flows) = each((100, [0, 80, 80]), (50, [30, 50, 50]))
+  plan = allocate(polder(100, capacity), [ask(2, 80, 0)])
+  expect plan.deliveries == [80] and plan.flows == flows
+}
+
+test "a pump runs at full capacity for any rank, and its bottleneck names it" {
+  plan = allocate(polder(20, 50), [ask(2, 80, each(0, Int.max_value()))])
+  expect plan.deliveries == [70] and plan.flows == [20, 50, 50]
+  expect plan.bottlenecks == [Bottleneck { cause: :full_links, links: [0, 2], inflows: [] }]
+}
+
+test "water that passes two pumps counts twice" {
+  links = [
+    pumped(one_way(0, 1, 99)),
+    pumped(one_way(1, 4, 99)),
+    one_way(0, 2, 99),
+    pumped(one_way(2, 3, 60)),
+    one_way(3, 4, 99),
+  ]
+  plan = allocate(network_of([100, 0, 0, 0, 0], links), [ask(4, 80, 0)])
+  expect plan.deliveries == [80] and plan.flows == [20, 20, 60, 60, 60]
+}
+
+const pumped_and_free = network_of([50, 50, 0], [pumped(one_way(0, 2, 99)), one_way(1, 2, 99)])
+
+test "of two sources that tie, the one that needs no pump is drawn first" {
+  network = each(
+    pumped_and_free,
+    with_orders(pumped_and_free, [7, 7]),
+    with_reserve(with_reserve(pumped_and_free, 0, 50, 0), 1, 50, 0),
+  )
+  plan = allocate(network, [ask(2, 60, 0)])
+  expect plan.deliveries == [60] and plan.flows == [10, 50] and plan.intakes == [10, 50, 0]
+}
+
+test "a source isn't drawn out of order, or a reserve spent, to save pumping" {
+  (network, flows) = each(
+    (with_orders(pumped_and_free, [1, 2]), [50, 10]),
+    (with_reserve(pumped_and_free, 1, 30, 0), [40, 20]),
+    (with_reserve(with_reserve(pumped_and_free, 0, 50, 1), 1, 50, 0), [50, 10]),
+  )
+  expect allocate(network, [ask(2, 60, 0)]).flows == flows
+}
+
+test "no rank has first call on a free canal" {
+  canals = [one_way(0, 1, 50), one_way(1, 2, 99), one_way(1, 3, 99)]
+  pumps = [pumped(one_way(0, 2, 99)), pumped(one_way(2, 3, 99))]
+  plan = allocate(network_of([100, 0, 0, 0], canals[..] + pumps), [ask(2, 50, 1), ask(3, 50, 2)])
+  expect plan.deliveries == [50, 50] and plan.flows == [50, 0, 50, 50, 0]
+}
+
+test "a two-way pump costs as much backward" {
+  network = network_of([0, 40], [pumped(two_way(0, 1, 99)), one_way(1, 0, 25)])
+  plan = allocate(network, [ask(0, 40, 0)])
+  expect plan.deliveries == [40] and plan.flows == [-15, 25]
+}
+
+test "what's pumped in all needn't fit in an Int" {
+  pumps = [0, 1, 2].map(from => pumped(one_way(from, from + 1, unlimited)))
+  network = network_of([unlimited, 0, 0, 0], pumps + [one_way(0, 3, 5)])
+  plan = allocate(network, [ask(3, unlimited, 0)])
+  expect plan.deliveries == [unlimited]
+  expect plan.flows == [unlimited - 5, unlimited - 5, unlimited - 5, 5]
 }

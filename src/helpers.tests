@@ -25,6 +25,8 @@ pub fn two_way(from: Int, to: Int, capacity: Int) -> Link {
   Link { from, to, capacity, direction: :two_way }
 }
 
+pub fn pumped(link: Link) -> Link { Link { ..link, is_pumped: true } }
+
 pub fn ask(junction: Int, amount: Int, rank: Int = 1) -> Request {
   Request { junction, amount, rank }
 }

@@ -22,7 +22,15 @@ pub type Direction = one_way | two_way
 
 // A canal or a pump. A one-way link only carries water from `from` to `to`, and a two-way link has
 // the same capacity in either direction.
-pub data Link { from: Int, to: Int, capacity: Int, direction: Direction = :one_way }
+pub data Link {
+  from: Int,
+  to: Int,
+  capacity: Int,
+  direction: Direction = :one_way,
+  // Set this if it takes power to move water here, in either direction. A plan pumps as little as
+  // it can, but never at the cost of a delivery, a source's order or a reserve.
+  is_pumped: Bool = false,
+}
 
 pub data Network { junctions: List<Junction>, links: List<Link> }
 
@@ -74,6 +82,14 @@ pub fn Link.back_capacity(self) -> Int {
     :one_way => 0
     :two_way => @capacity
   }
+}
+
+pub fn Network.runs_a_pump(self, flows: [Int]) -> Bool {
+  for at, link in @links {
+    if link.is_pumped and flows[at] != 0 { return true }
+  }
+
+  false
 }
 
 // Returns a graph with an edge from each junction to each neighbor that it could send more water,

@@ -32,6 +32,25 @@ pub fn route(links: [Link], take balances: List<i128>, parts: Int) -> Outcome {
   :blocked(router.search(lacking, :upstream).distances.map(distance => distance != unreached))
 }
 
+// Carries on from these flows, until no spare water can reach a junction that lacks some. Returns
+// the new flows and balances, which count whole units.
+pub fn resume(
+  links: [Link],
+  take flows: List<i128>,
+  take balances: List<i128>,
+) -> (List<i128>, List<i128>) {
+  var router = Router {
+    links,
+    parts: 1,
+    neighbors: neighbors_of(balances.size, links),
+    flows,
+    balances,
+  }
+
+  while router.run_round() {}
+  (take router.flows, take router.balances)
+}
+
 // Returns each junction's neighbors and the links to them, whichever way those run.
 pub fn neighbors_of(junction_count: Size, links: [Link]) -> graph.Network {
   ends = links.map(link => (link.from, link.to))
