@@ -3,7 +3,7 @@ import random
 import ./src/bottlenecks { Bottleneck, Shortfall }
 import ./src/helpers {
   Case, add_orders, ask, network_of, one_way, positions, pumped, random_case, random_links, two_way,
-  unlimited, with_orders, with_reserve, with_savings,
+  unlimited, with_orders, with_pumps, with_reserve, with_savings,
 }
 import ./src/model
 import ./src/network { Junction, Link }
@@ -217,7 +217,8 @@ fn plan_with_savings(seed: u64) -> Int {
   allocate(network, requests).shortfalls.size
 }
 
-// Returns each kind of network, first as it is and then with orders or reserves.
+// Returns each kind of network, first as it is and then with orders or reserves, and then each of
+// those with pumps.
 fn case_of_each_kind(seed: u64) -> List<Case> {
   var rng = random.new(seed)
   cases: List<Case> = [
@@ -227,7 +228,8 @@ fn case_of_each_kind(seed: u64) -> List<Case> {
     crowded_mesh(edit rng),
     long_canal(edit rng, 12),
   ]
-  cases + cases.map(case => with_savings(edit rng, case))
+  unmarked = cases + cases.map(case => with_savings(edit rng, case))
+  unmarked + unmarked.map(case => with_pumps(edit rng, case))
 }
 
 test "every shortfall is listed, with the bottleneck that a plain search finds" (seed: u64) {
@@ -533,4 +535,39 @@ test "what's pumped in all needn't fit in an Int" {
   plan = allocate(network, [ask(3, unlimited, 0)])
   expect plan.deliveries == [unlimited]
   expect plan.flows == [unlimited - 5, unlimited - 5, unlimited - 5, 5]
+}
+
+// Returns a network with so few, narrow links that the model can try every flow on each.
+fn tiny_case(edit rng: random.Rng) -> Case {
+  count = rng.between(2, 4)
+  var network = network_of(List.filled_by(count, _ => rng.between(0, 1) * rng.between(1, 5)), [])
+  for _ in 0..rng.between(3, 6) {
+    (from, to) = (rng.below(count), rng.below(count))
+    network.links.push(
+      if rng.chance(0.4) { two_way(from, to, rng.between(1, 2)) } else { one_way(from, to, 2) }
+    )
+  }
+
+  Case { network, requests: List.filled_by(2, _ => ask(rng.below(count), 2, rng.below(2))) }
+}
+
+test "a plan pumps as little as the best of all the possible flows" (seed: u64) {
+  var rng = random.new(seed)
+  for _ in 0..10 {
+    plain = tiny_case(edit rng)
+    unmarked = if rng.chance(0.5) { with_savings(edit rng, plain) } else { plain }
+    case = with_pumps(edit rng, unmarked)
+    plan = allocate(case.network, case.requests)
+    expect model.pumped_by(case.network, plan.flows) == model.least_pumped(case, plan.deliveries)
+  }
+}
+
+test "marking links changes no delivery, and nothing that's drawn at any step" (seed: u64) {
+  var rng = random.new(seed)
+  for case in case_of_each_kind(seed) {
+    marked = with_pumps(edit rng, case).network
+    (before, after) = (allocate(case.network, case.requests), allocate(marked, case.requests))
+    expect after.deliveries == before.deliveries
+    expect model.step_totals(marked, after) == model.step_totals(case.network, before)
+  }
 }

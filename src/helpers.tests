@@ -114,6 +114,13 @@ pub fn with_savings(edit rng: random.Rng, take case: Case) -> Case {
   case
 }
 
+// Returns the case with a few, many or most of its links marked as pumped.
+pub fn with_pumps(edit rng: random.Rng, take case: Case) -> Case {
+  tenths = rng.between(1, 9)
+  for edit link in case.network.links { link.is_pumped = rng.below(10) < tenths }
+  case
+}
+
 pub fn positions(count: Size) -> List<Int> { List.filled_by(count, at => at) }
 
 pub fn most_water_in(case: Case, set: Int) -> Int {

@@ -1,4 +1,4 @@
-// A slow, plain version of the rules for shares, draws and bottlenecks. It routes nothing:
+// A slow, plain version of the rules for shares, draws, pumping and bottlenecks. It routes nothing:
 // deliveries are possible exactly when no set of junctions uses more than its inflows and the links
 // into it can bring.
 import ./bottlenecks { Bottleneck, Cause }
@@ -127,6 +127,10 @@ pub fn draws(network: Network, plan: Plan) -> List<Draw> {
   all.sorted_by(draw => draw.turn)
 }
 
+pub fn step_totals(network: Network, plan: Plan) -> List<Int> {
+  draws(network, plan).chunks_by(draw => draw.turn).map(step => step.sum(draw => draw.drawn))
+}
+
 // Returns the most of these deliveries that could come from this water, which is an amount for each
 // junction. Any set of junctions can use no more of it than it has and its links can bring.
 pub fn most_from(water: [Int], case: Case, deliveries: [Int]) -> Int {
@@ -135,6 +139,46 @@ pub fn most_from(water: [Int], case: Case, deliveries: [Int]) -> Int {
       .map(set => most_water_in(limited, set) + used_in(case, deliveries, ~set))
       .min()
     else panic("there's always the empty set")
+}
+
+pub fn pumped_by(network: Network, flows: [Int]) -> Int {
+  positions(flows.size).sum(at => if network.links[at].is_pumped { flows[at].abs() } else { 0 })
+}
+
+// Returns what's drawn at each step of the sequence, if these flows can make these deliveries.
+fn drawn_at_each_step(case: Case, deliveries: [Int], flows: [Int]) -> List<Int>? {
+  var intakes = List.filled(case.network.junctions.size, 0), reserve_intakes = List<Int>()
+  for at, request in case.requests { intakes[request.junction] += deliveries[at] }
+  for at, link in case.network.links {
+    intakes[link.from] += flows[at]
+    intakes[link.to] -= flows[at]
+  }
+
+  for at, place in case.network.junctions {
+    if not 0 <= intakes[at] <= place.inflow { return none }
+    reserve_intakes.push(max(intakes[at] - max(place.inflow - place.reserve, 0), 0))
+  }
+
+  plan = Plan { deliveries, flows, intakes, shortfalls: [], bottlenecks: [], reserve_intakes }
+  step_totals(case.network, plan)
+}
+
+// Tries every flow on every link. Of the ways to make these deliveries that draw their water
+// soonest, it returns what the best one pumps.
+pub fn least_pumped(case: Case, deliveries: [Int]) -> Int {
+  var choices: List<List<Int>> = [[]]
+  for link in case.network.links {
+    least = if link.direction is :two_way { -link.capacity } else { 0 }
+    choices =
+      choices.flat_map(flows => positions(link.capacity - least + 1).map(n => flows + [least + n]))
+  }
+
+  outcomes = choices.filter_map(flows => {
+    drawn = try drawn_at_each_step(case, deliveries, flows)
+    (drawn.map(amount => -amount), pumped_by(case.network, flows))
+  })
+
+  outcomes.min()?.1 else panic("the deliveries are possible")
 }
 
 // Flags the junctions that could send more water to this one, by going over every link until no
