@@ -5,9 +5,10 @@ import ./src/circles
 import ./src/network { Network, Problem, Request, is_first_problem, is_valid_input, validate }
 import ./src/plan {
   Plan, conserves_water, draws_in_sequence, has_no_circle, ignores_closed_reserves, keeps_limits,
-  names_every_limit, names_reached_limits, respects_ranks, shares_in_proportion, spares_reserves,
+  names_every_limit, names_reached_limits, pumps_least, respects_ranks, shares_in_proportion,
+  spares_reserves,
 }
-import ./src/pumping
+import ./src/pumping { Prices }
 import ./src/savings
 import ./src/sharing
 
@@ -26,6 +27,7 @@ export fn allocate(network: Network, requests: [Request]) -> Plan fails Problem 
   claim if succeeds { shares_in_proportion(network, requests, result) }
   claim if succeeds { draws_in_sequence(network, requests, result) }
   claim if succeeds { spares_reserves(network, requests, result) }
+  claim if succeeds { pumps_least(network, requests, result) }
   claim if succeeds {
     lists_shortfalls(requests, result.deliveries, result.shortfalls)
   }
@@ -34,12 +36,16 @@ export fn allocate(network: Network, requests: [Request]) -> Plan fails Problem 
   claim if succeeds { names_every_limit(network, requests, result) }
 
   validate(network, requests)
-  plan = draw_up(network, requests)
+  (plan, prices) = draw_up(network, requests)
   if not audit.is_within_limits(network, requests, plan) { panic("the plan breaks a limit") }
   if not audit.is_balanced(network, requests, plan) { panic("the plan gains or loses water") }
   if not audit.is_free_of_circles(network, plan) { panic("the plan runs water in a circle") }
   if not audit.is_fair(network, requests, plan) {
     panic("the plan passes over a greater need, or draws water out of turn")
+  }
+
+  if not audit.is_thrifty(network, requests, plan, prices) {
+    panic("the plan pumps more than it has to")
   }
 
   if not audit.are_limits_reached(network, requests, plan) {
@@ -56,13 +62,13 @@ export fn allocate(network: Network, requests: [Request]) -> Plan fails Problem 
 // Says what's wrong with the input, in English.
 export fn describe(problem: Problem) -> Text { "{problem}" }
 
-fn draw_up(network: Network, requests: [Request]) -> Plan {
+fn draw_up(network: Network, requests: [Request]) -> (Plan, Prices) {
   var division = sharing.divide(network, savings.add_to(requests, network))
   division.deliveries.truncate(requests.size)
   circles.remove(network.junctions.size, network.links, edit division.flows)
-  var intakes = intakes_for(network, requests, division)
+  var intakes = intakes_for(network, requests, division), prices = Prices {}
   if network.runs_a_pump(division.flows) {
-    pumping.minimize(network, intakes, edit division.flows)
+    prices = pumping.minimize(network, intakes, edit division.flows)
     circles.remove(network.junctions.size, network.links, edit division.flows)
     intakes = intakes_for(network, requests, division)
   }
@@ -71,7 +77,7 @@ fn draw_up(network: Network, requests: [Request]) -> Plan {
     List.filled_by(intakes.size, at => max(intakes[at] - network.junctions[at].plain(), 0))
   (shortfalls, limits) =
     bottlenecks.explain(network, requests, division.deliveries, division.flows, intakes)
-  Plan {
+  plan = Plan {
     deliveries: division.deliveries,
     flows: division.flows,
     intakes,
@@ -79,6 +85,8 @@ fn draw_up(network: Network, requests: [Request]) -> Plan {
     bottlenecks: limits,
     reserve_intakes,
   }
+
+  (plan, prices)
 }
 
 fn intakes_for(network: Network, requests: [Request], division: sharing.Division) -> List<Int> {

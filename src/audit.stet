@@ -1,10 +1,12 @@
 // Checks a finished plan. The search that made it isn't proved, but a plan that passes these checks
 // is proved to keep the rules.
 part audit/bottlenecks
+part audit/pumping
 part audit/sequence
 part proofs/areas
 part proofs/bottlenecks
 part proofs/circles
+part proofs/pumping
 part proofs/ranks
 part proofs/sequence
 part proofs/shares
@@ -13,16 +15,17 @@ import graph
 import sorted { SortedMap }
 import ./bottlenecks { Bottleneck }
 import ./catchment { Catchment }
-import ./network { Link, Network, Request, is_valid_input }
+import ./network { Junction, Link, Network, Request, is_valid_input }
 import ./plan {
-  Plan, can_spare, conserves_water, delivers_the_same, drawn_closed_to, drawn_from_reserves,
-  drawn_up_to, draws_in_sequence, from_plain, from_reserve, gain, given_up_to, has_no_circle,
-  holds_back, ignores_closed_reserves, is_reached, is_stream, keeps_limits, look_the_same_to,
-  names_every_limit, names_reached_limits, open_water, plain_water, raises_only_others,
-  respects_ranks, served_down_to, shares_in_proportion, spares_reserves, takes_closed_water,
-  takes_held_water, total_at,
+  Plan, can_spare, conserves_water, delivers_the_same, drawn_at, drawn_closed_to,
+  drawn_from_reserves, drawn_up_to, draws_in_sequence, draws_the_same, from_plain, from_reserve,
+  gain, given_at, given_up_to, has_no_circle, holds_back, ignores_closed_reserves, is_reached,
+  is_stream, keeps_limits, look_the_same_to, names_every_limit, names_reached_limits, open_water,
+  plain_water, pumped_in_all, pumps_least, raises_only_others, respects_ranks, served_down_to,
+  shares_in_proportion, spares_reserves, takes_closed_water, takes_held_water, total_at,
 }
 import ./position_set { PositionSet }
+import ./pumping { Prices }
 import ./sequence { Step, first_step, plain_step, reserve_step }
 import ./watchlist { Watchlist }
 

@@ -1,5 +1,5 @@
 import ./bottlenecks { Shortfall }
-import ./helpers { ask, network_of, one_way, two_way, with_orders, with_reserve }
+import ./helpers { ask, network_of, one_way, positions, pumped, two_way, with_orders, with_reserve }
 
 const polder = network_of([10, 0, 0], [one_way(0, 1, 6), two_way(2, 0, 5)])
 const asked: List<Request> = [ask(1, 7, 1), ask(2, 7, 2), ask(0, 1, 3)]
@@ -185,4 +185,36 @@ test "a reserve that goes to a lower rank, or frees other water for it, is caugh
   drawn = plan_of([50, 10 + spent], [50 - spent, spent], [60, spent, 0])
   plan = Plan { ..drawn, reserve_intakes: [0, spent, 0] }
   expect is_fair(network, [ask(2, 50, 1), ask(0, 50, 2)], plan) == (spent == 0)
+}
+
+// Returns whether any prices from 0 to 2 show that the plan pumps least.
+fn has_prices(network: Network, requests: [Request], plan: Plan) -> Bool {
+  steps = Set.of(network.junctions.flat_map(at => [plain_step(at), reserve_step(at)])).keys()
+  count = network.junctions.size
+  positions(3.pow(count + steps.size)).any(choice => {
+    digits = List.filled_by(count + steps.size, at => choice / 3.pow(at) % 3)
+    step_prices = Map.of(positions(steps.size), at => (steps[at], digits[count + at]))
+    is_thrifty(network, requests, plan, Prices { junctions: digits[..count], steps: step_prices })
+  })
+}
+
+test "a pump that carries what a canal could is caught, whichever way it runs" {
+  (pump, sign) = each((one_way(0, 1, 9), 1), (two_way(0, 1, 9), 1), (two_way(1, 0, 9), -1))
+  network = network_of([9, 0], [pumped(pump), one_way(0, 1, 5)])
+  lifted = each(3..=8)
+  plan = plan_of([8], [sign * lifted, 8 - lifted], [8, 0])
+  expect has_prices(network, [ask(1, 8)], plan) == (lifted == 3)
+  expect not is_thrifty(network, [ask(1, 8)], plan, Prices {})
+}
+
+test "a draw that needs a pump is caught, unless the other source comes later in the sequence" {
+  network = network_of([8, 8], [pumped(one_way(1, 0, 7))])
+  far = each(2..=7)
+  plan = plan_of([10], [far], [10 - far, far])
+  expect has_prices(network, [ask(0, 10)], plan) == (far == 2)
+  expect has_prices(with_orders(network, [2, 1]), [ask(0, 10)], plan)
+
+  kept = with_reserve(with_reserve(network, 0, 8, 1), 1, 8, 1)
+  expect has_prices(kept, [ask(0, 10)], Plan { ..plan, reserve_intakes: plan.intakes })
+    == (far == 2)
 }

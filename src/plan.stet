@@ -195,6 +195,39 @@ pub spec fn spares_reserves(network: Network, requests: [Request], plan: Plan) -
   }
 }
 
+// Returns all that the pumped links carry, in either direction.
+pub spec fn pumped_in_all(network: Network, plan: Plan) -> Int {
+  range_list(0, network.links.size)
+    .sum(at => if network.links[at].is_pumped { (plan.flows.get(at) else 0).abs() } else { 0 })
+}
+
+// Returns all that's drawn at just this step of the sequence.
+pub spec fn drawn_at(step: Step, network: Network, plan: Plan) -> Int {
+  range_list(0, network.junctions.size).sum(at => given_at(step, network.junctions[at], plan, at))
+}
+
+pub spec fn given_at(step: Step, junction: Junction, plan: Plan, at: Int) -> Int {
+  if junction.order != step.order { return 0 }
+  rank = step.reserve_rank else return from_plain(plan, at)
+  if junction.reserve_rank == rank { from_reserve(plan, at) } else { 0 }
+}
+
+// No plan with the same deliveries pumps less, if it draws the same total at each step. One that
+// doesn't is out of sequence (see `draws_in_sequence`).
+pub spec fn pumps_least(network: Network, requests: [Request], plan: Plan) -> Bool {
+  every rival: Plan {
+    if delivers_the_same(network, requests, plan, rival) and draws_the_same(network, plan, rival) {
+      pumped_in_all(network, rival) >= pumped_in_all(network, plan)
+    }
+  }
+}
+
+pub spec fn draws_the_same(network: Network, plan: Plan, rival: Plan) -> Bool {
+  every step: Step {
+    drawn_at(step, network, rival) == drawn_at(step, network, plan)
+  }
+}
+
 pub spec fn delivers_the_same(
   network: Network,
   requests: [Request],

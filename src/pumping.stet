@@ -11,8 +11,14 @@ import ./network { Link, Network }
 import ./routing
 import ./sequence { Step, plain_step, reserve_step }
 
+// What a unit of water is worth in pumping, at each junction and at each step of the sequence. They
+// let the audit see that no plan pumps less.
+pub data Prices { junctions: List<Int> = [], steps: Map<Step, Int> = Map() }
+
+pub fn Prices.of_step(self, step: Step) -> Int { @steps.get(step) else 0 }
+
 // The flows may run in circles afterward.
-pub fn minimize(network: Network, intakes: [Int], edit flows: [Int]) {
+pub fn minimize(network: Network, intakes: [Int], edit flows: [Int]) -> Prices {
   var market = Market { balances: List.filled(network.junctions.size, i128(0)) }
 
   // A two-way pump becomes two one-way ones, so that a link's cost goes by the sign of its flow.
@@ -33,9 +39,11 @@ pub fn minimize(network: Network, intakes: [Int], edit flows: [Int]) {
     market.add_source(at, reserve_step(junction), junction.reserved(), intakes[at] - plain)
   }
 
-  market.settle()
+  prices = market.settle()
   for at, edit flow in flows { flow = Int(market.flows[at]) }
   for number, at in two_way_pumps { flows[at] -= Int(market.flows[flows.size + number]) }
+  steps = Map.of_pairs(market.hubs.map((step, hub) => (step, prices[hub])))
+  Prices { junctions: prices[..network.junctions.size], steps }
 }
 
 // A network in which a link is full if the price rises along it by more than its cost, and carries
@@ -68,14 +76,17 @@ fn Market.add_source(edit self, junction: Int, step: Step, water: Int, drawn: In
   @add(Link { from: hub, to: junction, capacity: water }, drawn)
 }
 
-// Moves water until nobody lacks any. That's possible, since the pumps could run as they did.
-fn Market.settle(edit self) {
+// Moves water until nobody lacks any, and returns the last prices. That's possible, since the pumps
+// could run as they did.
+fn Market.settle(edit self) -> List<Int> {
   neighbors = routing.neighbors_of(@balances.size, @links)
   var prices = List.filled(@balances.size, 0)
   while @balances.any(balance => balance < 0) {
     @raise(edit prices, neighbors)
     @route_at(prices)
   }
+
+  prices
 }
 
 // Returns by how much a link's cost exceeds the rise in price along it.
