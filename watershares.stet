@@ -29,6 +29,10 @@ export fn allocate(network: Network, requests: [Request]) -> Plan fails Problem 
   claim if succeeds { spares_reserves(network, requests, result) }
   claim if succeeds { pumps_least(network, requests, result) }
   claim if succeeds {
+    result.deliveries == divide(network.unmarked(), requests).deliveries
+  }
+
+  claim if succeeds {
     lists_shortfalls(requests, result.deliveries, result.shortfalls)
   }
 
@@ -63,8 +67,15 @@ export fn allocate(network: Network, requests: [Request]) -> Plan fails Problem 
 export fn describe(problem: Problem) -> Text { "{problem}" }
 
 fn draw_up(network: Network, requests: [Request]) -> (Plan, Prices) {
-  var division = sharing.divide(network, savings.add_to(requests, network))
-  division.deliveries.truncate(requests.size)
+  claim result.0.deliveries == divide(network.unmarked(), requests).deliveries
+
+  // Sharing never sees which links are pumped, so that can't change a delivery.
+  var division = if network.has_pumps() {
+    divide(network.unmarked(), requests)
+  } else {
+    divide(network, requests)
+  }
+
   circles.remove(network.junctions.size, network.links, edit division.flows)
   var intakes = intakes_for(network, requests, division), prices = Prices {}
   if network.runs_a_pump(division.flows) {
@@ -87,6 +98,12 @@ fn draw_up(network: Network, requests: [Request]) -> (Plan, Prices) {
   }
 
   (plan, prices)
+}
+
+fn divide(network: Network, requests: [Request]) -> sharing.Division {
+  var division = sharing.divide(network, savings.add_to(requests, network))
+  division.deliveries.truncate(requests.size)
+  division
 }
 
 fn intakes_for(network: Network, requests: [Request], division: sharing.Division) -> List<Int> {

@@ -84,6 +84,13 @@ pub fn Link.back_capacity(self) -> Int {
   }
 }
 
+pub fn Network.has_pumps(self) -> Bool { @links.any(link => link.is_pumped) }
+
+// Returns the same network with no link marked as pumped.
+pub fn Network.unmarked(self) -> Network {
+  Network { ..self, links: @links.map(link => Link { ..link, is_pumped: false }) }
+}
+
 pub fn Network.runs_a_pump(self, flows: [Int]) -> Bool {
   for at, link in @links {
     if link.is_pumped and flows[at] != 0 { return true }

@@ -1,6 +1,6 @@
 // What the caller gets back, and the rules that it keeps.
 import ./bottlenecks { Bottleneck, Shortfall }
-import ./network { Junction, Network, Request }
+import ./network { Junction, Link, Network, Request }
 import ./sequence { Step }
 
 pub data Plan {
@@ -220,6 +220,15 @@ pub spec fn pumps_least(network: Network, requests: [Request], plan: Plan) -> Bo
       pumped_in_all(network, rival) >= pumped_in_all(network, plan)
     }
   }
+}
+
+// The networks are the same, except in which of their links are pumped.
+pub spec fn differ_only_in_pumps(network: Network, other: Network) -> Bool {
+  other.junctions == network.junctions
+    and other.links.size == network.links.size
+    and every at, link in network.links {
+      other.links[at] == Link { ..link, is_pumped: other.links[at].is_pumped }
+    }
 }
 
 pub spec fn draws_the_same(network: Network, plan: Plan, rival: Plan) -> Bool {
