@@ -26,7 +26,7 @@ static watershares_Junction junctions[JUNCTIONS] = {
 static watershares_Link links[LINKS] = {
     [RIVER_INLET] = {.from = RIVER, .to = MAIN_CANAL, .capacity = 7000},
     [POLDER_SLUICE] = {.from = MAIN_CANAL, .to = PEAT_POLDER, .capacity = 4000},
-    [RIDGE_PUMP] = {.from = MAIN_CANAL, .to = SANDY_RIDGE, .capacity = 900},
+    [RIDGE_PUMP] = {.from = MAIN_CANAL, .to = SANDY_RIDGE, .capacity = 900, .is_pumped = true},
     [LAKE_CANAL] = {.from = MAIN_CANAL, .to = LAKE, .capacity = 1500,
                     .direction = watershares_Direction_two_way},
 };
@@ -76,10 +76,10 @@ static void print_plan(const watershares_Plan *plan) {
   }
 
   print_sources(plan);
-  printf("\n%-19s %8s %6s\n", "Link", "Capacity", "Flow");
+  printf("\n%-19s %8s %6s %6s\n", "Link", "Capacity", "Flow", "Pumped");
   for (int i = 0; i < LINKS; i++) {
-    printf("%-19s %8" PRId64 " %6" PRId64 "\n", link_names[i], links[i].capacity,
-           plan->flows.data[i]);
+    printf("%-19s %8" PRId64 " %6" PRId64 " %6s\n", link_names[i], links[i].capacity,
+           plan->flows.data[i], links[i].is_pumped ? "yes" : "no");
   }
 
   for (size_t i = 0; i < plan->shortfalls.size; i++) {

@@ -10,11 +10,11 @@ Source   Inflow  Gives From reserve Holds back
 river      5000   5000            0          0
 lake        600    150            0        450
 
-Link                Capacity   Flow
-river inlet             7000   5000
-polder sluice           4000   2700
-ridge pump               900    900
-lake canal              1500    300
+Link                Capacity   Flow Pumped
+river inlet             7000   5000     no
+polder sluice           4000   2700     no
+ridge pump               900    900    yes
+lake canal              1500    300     no
 
 300 short for the orchards:
   the ridge pump is full

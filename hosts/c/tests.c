@@ -84,6 +84,22 @@ static void test_orders_and_reserves(void) {
   CHECK(result.failed.negative_reserve == 3);
 }
 
+static void test_a_pump_only_carries_what_the_canals_cannot(void) {
+  watershares_Link routes[] = {{.from = 0, .to = 2, .capacity = 100, .is_pumped = true},
+                               {.from = 0, .to = 1, .capacity = 100},
+                               {.from = 1, .to = 2, .capacity = 50}};
+  const watershares_Request request = {.junction = 2, .amount = 80};
+  watershares_Network polder = network;
+  polder.links.data = routes;
+  polder.links.size = COUNT(routes);
+
+  watershares_PlanOrProblem result =
+      watershares_allocate(&polder, (watershares_RequestSlice){&request, 1});
+  CHECK(result.kind == watershares_PlanOrProblem_ok);
+  CHECK_LIST(result.ok.flows, 30, 50, 50);
+  watershares_drop_Plan(&result.ok);
+}
+
 static void test_empty_lists_may_be_null(void) {
   const watershares_Network nothing = {0};
   watershares_PlanOrProblem result = watershares_allocate(&nothing, (watershares_RequestSlice){0});
@@ -196,6 +212,7 @@ static void test_threads_can_share_a_network(void) {
 int main(void) {
   test_a_shortage();
   test_orders_and_reserves();
+  test_a_pump_only_carries_what_the_canals_cannot();
   test_empty_lists_may_be_null();
   test_a_refusal();
   test_a_bad_direction_can_be_survived();
