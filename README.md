@@ -121,7 +121,7 @@ if (status != watershares_RETURNED) {
 **Only tested:**
 - That every valid input gets a plan.
 - How long that takes. On 1,000 drawn canals, the work has to grow about as their size does
-  (test/growth.sh), and 300 with orders and reserves have a limit on it (test/savings.sh). Four
+  (test/growth.sh), and 300 with orders and reserves have a limit on it (test/work.sh). Four
   networks of 100,000 junctions, and two of 10,000 sources that each have an order and a reserve,
   have a time limit (hosts/c/long_canals.c).
 - That each delivery is its exact share rounded down or up, and who gets the odd units. The checks

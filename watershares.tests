@@ -209,12 +209,36 @@ fn items_planned(seed: u64, stretches: Int) -> Int {
 }
 
 // Plans a canal of up to 10,000 junctions with orders or reserves, and returns how many requests
-// fall short. test/savings.sh measures this.
+// fall short. test/work.sh measures this.
 fn plan_with_savings(seed: u64) -> Int {
   var rng = random.new(seed)
   plain = long_canal(edit rng, 3332)
   Case { network, requests } = with_savings(edit rng, plain)
   allocate(network, requests).shortfalls.size
+}
+
+// Plans a canal of up to 10,000 junctions with up to 500 pumps, and returns how many of them run.
+// test/work.sh measures this.
+fn plan_with_pumps(seed: u64) -> Int {
+  var rng = random.new(seed)
+  plain = long_canal(edit rng, 3332)
+  var case = if rng.chance(0.3) { with_savings(edit rng, plain) } else { plain }
+  edit links = case.network.links
+
+  // The pumps are some of the canal's own links, or new ones from its head, or a row beside it.
+  (kind, spacing) = (rng.below(3), (case.network.junctions.size - 1) / 500)
+  capacity = one_of(edit rng, [10, 1000, unlimited])
+  for at in 0..500 {
+    if kind == 0 {
+      links[rng.below(links.size)].is_pumped = true
+    } else {
+      from = if kind == 1 { 0 } else { at * spacing }
+      links.push(pumped(one_way(from, (at + 1) * spacing, capacity)))
+    }
+  }
+
+  flows = allocate(case.network, case.requests).flows
+  positions(flows.size).count(at => case.network.links[at].is_pumped and flows[at] != 0)
 }
 
 // Returns each kind of network, first as it is and then with orders or reserves, and then each of

@@ -21,6 +21,11 @@ static void add_link(int64_t from, int64_t to, int64_t capacity) {
   links[link_count++] = (watershares_Link){.from = from, .to = to, .capacity = capacity};
 }
 
+static void add_pump(int64_t from, int64_t to) {
+  add_link(from, to, INT64_MAX);
+  links[link_count - 1].is_pumped = true;
+}
+
 static void add_request(int64_t junction, int64_t amount, int64_t rank) {
   CHECK(request_count < JUNCTIONS);
   requests[request_count++] =
@@ -157,6 +162,42 @@ static void test_sources_whose_reserves_are_needed(void) {
   watershares_drop_Plan(&plan);
 }
 
+enum { ROW = 10000, PUMPS = 500 };
+
+static void test_a_canal_with_pumps_along_it(void) {
+  add_junction(INT64_MAX);
+  for (int at = 1; at < ROW; at++) {
+    add_request(add_junction(0), 1, 0);
+    add_link(at - 1, at, 5000);
+  }
+
+  for (int at = 20; at < ROW; at += 20) add_pump(0, at);
+
+  watershares_Plan plan = plan_in_time("a canal that pumps top up along its way");
+  CHECK(plan.shortfalls.size == 0 && plan.flows.size == ROW - 1 + 499);
+  int64_t pumped = 0;
+  for (size_t at = ROW - 1; at < plan.flows.size; at++) pumped += plan.flows.data[at];
+  CHECK(pumped == 4999);
+  watershares_drop_Plan(&plan);
+}
+
+// The canal feeds each step a little, and water from each passes one more pump than that from the
+// step above. So there are as many prices as there can be, and each takes a round of its own.
+static void test_a_staircase_of_pumps(void) {
+  int64_t top = add_junction(0);
+  for (int at = 0; at < PUMPS; at++) add_pump(add_junction(0), at);
+
+  int64_t last = add_junction(INT64_MAX);
+  for (; junction_count < ROW; last++) add_link(last, add_junction(0), INT64_MAX);
+  for (int at = PUMPS; at >= 0; at--) add_link(last, at, 20);
+  add_request(top, 20 * PUMPS + 5, 0);
+
+  watershares_Plan plan = plan_in_time("a staircase of pumps, with an inlet on every step");
+  CHECK(plan.shortfalls.size == 0);
+  for (int at = 0; at < PUMPS; at++) CHECK(plan.flows.data[at] == 20 * (PUMPS - 1 - at) + 5);
+  watershares_drop_Plan(&plan);
+}
+
 int main(void) {
   test_a_rank_for_each_well();
   test_a_dry_canal_with_side_ditches();
@@ -164,4 +205,6 @@ int main(void) {
   test_dry_rivers_with_many_outlets();
   test_sources_with_enough_plain_water();
   test_sources_whose_reserves_are_needed();
+  test_a_canal_with_pumps_along_it();
+  test_a_staircase_of_pumps();
 }

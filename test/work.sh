@@ -1,18 +1,20 @@
 #!/bin/sh
 set -eu
 
-# Checks that drawn canals of up to 10,000 junctions, with orders and reserves, are planned in time.
-# stet counts the work exactly, and this much of it takes about 3 s.
+# Checks that drawn canals of up to 10,000 junctions are planned in time: half with orders and
+# reserves, and half with pumps. stet counts the work exactly, and this much of it takes about 3 s.
 #
 # Unlike growth.sh, this doesn't compare two lengths of a canal. Drawn reserves can give those quite
 # different bottlenecks, and the uneven water that they leave open sometimes makes one of the shapes
 # that routing is slow on (seed 78), just as the same inflows would without reserves.
-canals=300
+canals=600
 most_work=10000000000
 
-seq 0 $((canals - 1)) | sed 's/.*/plan_with_savings(&)/' |
-  stet eval watershares.stet --cost --for 20m | awk -v canals=$canals -v most_work=$most_work '
-  /^plan_with_savings.* => [0-9]+$/ { call = $1; next }
+for seed in $(seq 0 $((canals / 2 - 1))); do
+  echo "plan_with_savings($seed)"
+  echo "plan_with_pumps($seed)"
+done | stet eval watershares.stet --cost --for 20m | awk -v canals=$canals -v most_work=$most_work '
+  /^plan_with_.* => [0-9]+$/ { call = $1; next }
   /^ *cost: [0-9]+ units of work/ && call {
     calls++
     if ($2 > most_work) {
