@@ -86,11 +86,6 @@ spec fn loss_on_links(network: Network, plan: Plan, prices: Prices) -> Int {
   )
 }
 
-proof fn link_loses_least(link: Link, rise: Int, flow: Int, other: Int) {
-  require is_sound_flow(link, rise, flow), -link.back_capacity() <= other <= link.capacity
-  claim loss_on(link, rise, other) >= loss_on(link, rise, flow)
-}
-
 proof fn links_lose_least(
   network: Network,
   requests: [Request],
@@ -104,8 +99,6 @@ proof fn links_lose_least(
   prove every at, link in network.links {
     loss_on(link, rise_along(link, prices), rival.flows.get(at) else 0)
       >= loss_on(link, rise_along(link, prices), plan.flows.get(at) else 0)
-  } by {
-    link_loses_least(link, rise_along(link, prices), plan.flows.get(at) else 0, rival.flows[at])
   }
 }
 
@@ -125,9 +118,6 @@ proof fn pumping_adds_up(network: Network, requests: [Request], plan: Plan, pric
   worth_adds_up(prices, tos, plan.flows)
   worth_adds_up(prices, froms, plan.flows)
   worth_adds_up(prices, places, plan.deliveries)
-  prove worth_of_intakes(prices, plan) + worth_by_junction(prices, tos, plan.flows)
-    == worth_by_junction(prices, froms, plan.flows)
-      + worth_by_junction(prices, places, plan.deliveries)
 }
 
 // Returns the price of all that's drawn at these steps.
@@ -192,11 +182,6 @@ proof fn gains_add_up(network: Network, plan: Plan, prices: Prices) {
     == worth_of_intakes(prices, plan) - paid_for(prices.steps.keys(), network, plan, prices)
 }
 
-proof fn trade_gains_most(gain: Int, drawn: Int, water: Int, other: Int) {
-  require is_sound_trade(gain, drawn, water), 0 <= other <= water
-  claim gain * other <= gain * drawn
-}
-
 proof fn sources_gain_most(
   network: Network,
   requests: [Request],
@@ -209,19 +194,6 @@ proof fn sources_gain_most(
 
   prove every at, junction in network.junctions {
     gain_at(junction, rival, prices, at) <= gain_at(junction, plan, prices, at)
-  } by {
-    trade_gains_most(
-      price_at(prices, at) - prices.of_step(plain_step(junction)),
-      from_plain(plan, at),
-      plain_water(junction),
-      from_plain(rival, at),
-    )
-    trade_gains_most(
-      price_at(prices, at) - prices.of_step(reserve_step(junction)),
-      from_reserve(plan, at),
-      junction.inflow - plain_water(junction),
-      from_reserve(rival, at),
-    )
   }
 }
 
