@@ -3,7 +3,8 @@ A library, called from C, that divides scarce fresh water through a network of c
 the inflows, the capacities of canals and pumps, and ranked requests. It serves each rank in turn,
 shares a rank's shortage in proportion to what was asked for as far as the canals allow, and returns
 the deliveries, the flows and the bottleneck behind each shortfall. You can say which sources to
-draw first, and keep part of any for the high ranks.
+draw first, and keep part of any for the high ranks. Where it has a choice, it pumps as little as it
+can.
 
 ## Build it, and try the demo
     stet release watershares.stet --lib c -o dist/c
@@ -19,7 +20,7 @@ draw first, and keep part of any for the high ranks.
 
 int main(void) {
   watershares_Junction junctions[] = {{.inflow = 100, .is_source = true}, {.inflow = 0}};
-  watershares_Link links[] = {{.from = 0, .to = 1, .capacity = 30}};
+  watershares_Link links[] = {{.from = 0, .to = 1, .capacity = 30, .is_pumped = true}};
   watershares_Request requests[] = {
       {.junction = 1, .amount = 40, .rank = 1},  // a dike, behind the pump
       {.junction = 0, .amount = 50, .rank = 2},  // a farm
@@ -45,6 +46,9 @@ The header, dist/c/watershares.h, explains every field.
 - Junctions, links and requests are known by their positions. The lowest rank number is served
   first.
 - A link is one-way, unless its `direction` is `watershares_Direction_two_way`.
+- Set a link's `is_pumped` if it takes power, whether it's one-way or two-way. The plan makes the
+  sum of what those links carry as small as it can. Deliveries, orders and reserves come first, so
+  give sources the same order if it may choose between them to save pumping.
 - A junction's `order` says when to draw on it, with the lowest first. Its `reserve` is the part of
   its inflow that's only open to `reserve_rank` and higher priorities, as a last resort. So
   `{.inflow = 600, .order = 2, .reserve = 450, .reserve_rank = 1}` is a lake that's spared while
@@ -59,7 +63,13 @@ The header, dist/c/watershares.h, explains every field.
 On one core, networks of ten shapes with as many requests as junctions took up to 0.1 s at 10,000
 junctions, 4 s at 100,000, and 85 s and 760 MB at a million (hosts/c/large.c). With an order and a
 reserve at every source they took about as long, and up to 1 GB. Of 22,000 drawn networks of 10,000
-junctions with orders and reserves, the slowest took 4 s. These shapes are known to grow faster:
+junctions with orders and reserves, the slowest took 4 s.
+
+Marking 500 links added under 0.1 s to the ten shapes at 10,000 junctions. It costs most where water
+can arrive by way of any number of pumps, from none to 500, since each number takes a round of
+routing. Of 6,000 drawn networks of that size, most of them built that way, the slowest took 6 s.
+
+These shapes are known to grow faster:
 
 | Network | Junctions | Took |
 |-|-|-|
@@ -81,6 +91,8 @@ junctions with orders and reserves, the slowest took 4 s. These shapes are known
   and nor does a reserve that's closed to the rank, or making an open one plain water.
 - No plan with the same deliveries draws more at any step of the sequence and the earlier ones
   together, or less from the reserves in all.
+- No plan with the same deliveries, and the same total drawn at each step of the sequence, pumps
+  less.
 - Between any two requests of a rank, shares are in proportion to within a unit each, as far as the
   canals allow. Any other plan that brings a request more takes water from a higher rank, from a
   reserve that's closed to it, or from a peer that can't spare it. A peer can spare it if, with one
@@ -94,9 +106,10 @@ junctions with orders and reserves, the slowest took 4 s. These shapes are known
 
 The search that makes the plan isn't proved. If it made one that failed a check, the call would
 abort. It also aborts if memory runs out or a `direction` is neither of its two values, and may if
-there are over 2^29 links or junctions. To survive that, make the call inside `watershares_TRY`.
-Whatever you get from it has to be dropped inside one too, with the same `watershares_Heap`. A call
-that stops frees all of its heap, including earlier plans, so then start a new one.
+there are over 2^29 links or junctions, or 2^27 with pumps. To survive that, make the call inside
+`watershares_TRY`. Whatever you get from it has to be dropped inside one too, with the same
+`watershares_Heap`. A call that stops frees all of its heap, including earlier plans, so then start
+a new one.
 
 ```c try
 watershares_Heap heap = {0};
@@ -117,13 +130,15 @@ if (status != watershares_RETURNED) {
   fault, in that order, and a problem that it really has.
 - The plan has one shortfall for each request that gets less than it asked for, in the requests'
   order, with the amount that's missing.
+- Each request gets the same, whichever links are marked as pumped.
 
 **Only tested:**
 - That every valid input gets a plan.
 - How long that takes. On 1,000 drawn canals, the work has to grow about as their size does
-  (test/growth.sh), and 300 with orders and reserves have a limit on it (test/work.sh). Four
-  networks of 100,000 junctions, and two of 10,000 sources that each have an order and a reserve,
-  have a time limit (hosts/c/long_canals.c).
+  (test/growth.sh), and 300 with orders and reserves and 300 with pumps have a limit on it
+  (test/work.sh). Four networks of 100,000 junctions, two of 10,000 sources that each have an order
+  and a reserve, and two of 10,000 junctions with some 500 pumps have a time limit
+  (hosts/c/long_canals.c).
 - That each delivery is its exact share rounded down or up, and who gets the odd units. The checks
   would let a large request gain or lose up to a unit for each of its small peers. This is compared
   with a slow model on networks of up to 6 junctions, and tried with amounts of any size where no
@@ -137,7 +152,7 @@ if (status != watershares_RETURNED) {
   `cause`, the order of its lists, and that no two are the same.
 - The words of `watershares_describe`.
 - From C: the examples above, calls from several threads, and surviving a bad `direction` or a lack
-  of memory. The limit of 2^29 isn't tested.
+  of memory. The limits of 2^29 and 2^27 aren't tested.
 
 The rules are stated exactly in src/plan.stet and proved.stet, in `lists_shortfalls`
 (src/bottlenecks.stet) and in `is_first_problem` (src/network.stet). To run the proofs and tests:
