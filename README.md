@@ -79,37 +79,39 @@ These shapes are known to grow faster:
 | A dry grid of one-way links, with a few closed | 1,000,000 | 4 minutes |
 
 ## What's proved, and what isn't
+A reserve is *closed* to lower priorities than its `reserve_rank`. The rest of an inflow is *plain*
+water. Water is drawn in *steps*: plain water first, an order at a time, and then the reserves.
+
 **Checked on every call, by checks that are proved.** Any plan that you get back keeps these rules:
 - The water entering each junction equals the water leaving or used there.
 - No link exceeds its capacity, no one-way link runs backward, and no more is drawn than flows in,
   whether from plain water or from a reserve.
 - Nobody receives more than they requested, or less than nothing.
 - Water never comes back to a junction that it has left.
-- For each rank, no other plan could bring it and the higher ranks more water in all, even by
-  leaving every lower rank dry, unless it drew that much more from reserves closed to that rank.
-- What a rank gets in all depends only on the water that's open to it. No order changes that total,
-  and nor does a reserve that's closed to the rank, or making an open one plain water.
-- No plan with the same deliveries draws more at any step of the sequence and the earlier ones
-  together, or less from the reserves in all.
-- No plan with the same deliveries, and the same total drawn at each step of the sequence, pumps
-  less.
-- Between any two requests of a rank, shares are in proportion to within a unit each, as far as the
-  canals allow. Any other plan that brings a request more takes water from a higher rank, from a
-  reserve that's closed to it, or from a peer that can't spare it. A peer can spare it if, with one
-  unit less, it would still get as large a fraction of its request as this one would with one unit
-  more.
+- Higher ranks come first. No other plan could bring a rank and those above it more water in all,
+  even by leaving every lower rank dry, unless the extra came from reserves closed to that rank.
+- A rank's total stays the same if you change the orders, take away a reserve that's closed to it,
+  or turn one that's open to it into plain water. For each single request, that's only tested.
+- Earlier water is drawn first. No plan with the same deliveries draws more up to and including any
+  step, or less from the reserves in all.
+- No plan with the same deliveries, and the same total drawn at each step, pumps less.
+- Any two requests of a rank share in proportion, to within a unit each, as far as the canals allow.
+  A request could only get more from a higher rank, from a reserve that's closed to it, or from a
+  request of its own rank that can't spare a unit, since giving one would make it the worse off of
+  the two, in proportion.
 - Every shortfall has a bottleneck. Its links are full, and its `inflows` are used up. Its
   `reserves` have water left, and only in a reserve that's closed to the request.
-- No bottleneck leaves out a limit. However far you raise the other links and sources, and with all
-  the other reserves open, the request can only get more from a source that's listed as holding
-  water back, or at the cost of its own rank or a higher one.
+- No bottleneck leaves out a limit. Even with every link and source that it doesn't list raised, and
+  their reserves open, the request could only get more from one of its `reserves`, or at the cost of
+  its own rank or a higher one. A river with an inflow of 0 only counts as a source if you set
+  `is_source`.
 
 The search that makes the plan isn't proved. If it made one that failed a check, the call would
-abort. It also aborts if memory runs out or a `direction` is neither of its two values, and may if
-there are over 2^29 links or junctions, or 2^27 with pumps. To survive that, make the call inside
-`watershares_TRY`. Whatever you get from it has to be dropped inside one too, with the same
-`watershares_Heap`. A call that stops frees all of its heap, including earlier plans, so then start
-a new one.
+abort. It also aborts if memory runs out, or if a `direction`, `is_pumped` or `is_source` holds
+neither of its two values, as it can when it's left unset. It may abort if there are over 2^29 links
+or junctions, or 2^27 with pumps. To survive that, make the call inside `watershares_TRY`. Whatever
+you get from it has to be dropped inside one too, with the same `watershares_Heap`. A call that
+stops frees all of its heap, including earlier plans, so then start a new one.
 
 ```c try
 watershares_Heap heap = {0};
