@@ -1,11 +1,5 @@
 # Notes
 
-## Open questions
-- Should a source's order, or a reserve, give way to save pumping? The ticket on pumps doesn't
-  mention them, so rules 7 and 8 come first. A river of order 1 is pumped up even if a lake of
-  order 2, or a reserve, could have come by canal. Sources with the same order leave the choice to
-  the plan.
-
 ## Rules that must always hold
 1. No water appears or vanishes: what enters a junction leaves it or is used there, in whole units.
 2. No link carries more than its capacity, no one-way link runs backward, and no more is drawn than
@@ -25,7 +19,8 @@
    an earlier one.
 9. Marking a link as pumped never changes what anybody receives.
 10. A plan pumps no more than it has to: no plan with the same deliveries that keeps rules 7 and 8
-    pumps less.
+    pumps less. So an order or a reserve never gives way to save pumping, and sources that tie are
+    split to pump least.
 
 ## Other rules
 - Each junction has its own inflow, so an authority can have several intakes. Each link says whether
@@ -36,8 +31,7 @@
 - Each request gets what it would if the reserves closed to its rank didn't exist, and those open to
   it were plain water. So a reserve is never spent on a dike to free river water for a farm.
 - The sequence of drawing is plain water by rising order, and then reserves by falling reserve rank
-  number and, within one of those, by rising order. An order never changes a delivery. Sources that
-  tie split their draw in whichever way pumps least.
+  number and, within one of those, by rising order. An order never changes a delivery.
 - A junction's intake includes what's drawn from its reserve, which the plan also gives by itself.
 - Shares go by the amount requested, so a party that asks for more than it needs gets more. Vetting
   requests is left to the caller.

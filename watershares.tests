@@ -540,6 +540,13 @@ test "a source isn't drawn out of order, or a reserve spent, to save pumping" {
   expect allocate(network, [ask(2, 60, 0)]).flows == flows
 }
 
+test "a pump carries it all if its source comes first, and nothing if the sources tie" {
+  (order, flows) = each((2, [80, 0]), (1, [0, 80]))
+  network = with_orders(network_of([100, 100, 0], pumped_and_free.links), [1, order])
+  plan = allocate(network, [ask(2, 80, 0)])
+  expect plan.deliveries == [80] and plan.flows == flows
+}
+
 test "no rank has first call on a free canal" {
   canals = [one_way(0, 1, 50), one_way(1, 2, 99), one_way(1, 3, 99)]
   pumps = [pumped(one_way(0, 2, 99)), pumped(one_way(2, 3, 99))]
