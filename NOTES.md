@@ -21,6 +21,7 @@
 10. A plan pumps no more than it has to: no plan with the same deliveries that keeps rules 7 and 8
     pumps less. So an order or a reserve never gives way to save pumping, and sources that tie are
     split to pump least.
+11. A planner who follows these rules by hand gets the plan's deliveries, to the unit.
 
 ## Other rules
 - Each junction has its own inflow, so an authority can have several intakes. Each link says whether
@@ -35,10 +36,19 @@
 - A junction's intake includes what's drawn from its reserve, which the plan also gives by itself.
 - Shares go by the amount requested, so a party that asks for more than it needs gets more. Vetting
   requests is left to the caller.
-- Each delivery is its exact share, rounded down or up. An odd unit goes to the largest remainder,
-  and in a tie to the earlier request. If a canal can't carry it, it goes to the next in line. So a
-  request whose exact share is under one unit may get nothing, and one more unit of inflow can cost
-  a request a unit, which goes to another of the same rank.
+- To find the exact shares, take each rank in turn, and raise its requests together, each to the
+  same fraction of what it asked for. A request stops when it's met, or when no more water can reach
+  it without lowering a share of its own rank or a higher one. The others go on rising.
+- Each delivery is its exact share, rounded down or up. Round them all down, and then offer one odd
+  unit to each request that lost a remainder. Within a rank, those whose exact share is the smaller
+  fraction of what they asked for come first. Among equal fractions the largest remainder comes
+  first, and then the earlier request. A unit that the canals can't carry, on top of all that has
+  been given out, goes to the next in line.
+  - Say that three requests for 10 are behind a canal of 1, and three more are at its source, which
+    has 3. Their exact shares are 1/3 and 2/3. The first three come first, and the canal can carry
+    one unit, so the six get 1, 0, 0, 1, 1, 0.
+  - A request whose exact share is under one unit may get nothing, and one more unit of inflow can
+    cost a request a unit, which goes to another of the same rank.
 - What a plan pumps is the sum of what its pumped links carry, in either direction, so water that
   passes two counts twice. It's the whole network's sum that's least, and no rank has first call on
   a free canal.

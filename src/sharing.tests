@@ -1,5 +1,5 @@
 import random
-import ./helpers { ask, network_of, one_way, random_case, two_way, unlimited }
+import ./helpers { Case, ask, network_of, one_way, random_case, two_way, unlimited }
 import ./model
 
 // Returns the deliveries when every request is at one junction.
@@ -21,10 +21,19 @@ test "a rank shares its shortage in proportion" {
   expect from_pool(50, [ask(0, 60), ask(0, 30), ask(0, 10)]) == [30, 15, 5]
 }
 
-test "odd units go to the largest remainders, and then to the earlier request" {
+test "among equal fractions, odd units go by remainder, and then to the earlier request" {
   expect from_pool(4, [ask(0, 6), ask(0, 3), ask(0, 1)]) == [3, 1, 0]
   expect from_pool(5, [ask(0, 7), ask(0, 2), ask(0, 2)]) == [3, 1, 1]
   expect from_pool(2, [ask(0, 5), ask(0, 5), ask(0, 5)]) == [1, 1, 0]
+}
+
+test "odd units go first to the smaller fraction, even where the remainders are smaller" {
+  (junctions, deliveries) =
+    each(([1, 1, 1, 0, 0, 0], [1, 0, 0, 1, 1, 0]), ([0, 0, 0, 1, 1, 1], [1, 1, 0, 1, 0, 0]))
+  network = network_of([3, 0], [one_way(0, 1, 1)])
+  case = Case { network, requests: junctions.map(junction => ask(junction, 10)) }
+  expect divide(network, case.requests).deliveries == deliveries
+  expect model.deliveries(case) == deliveries
 }
 
 test "an odd unit that a canal can't carry goes to the next in line" {
