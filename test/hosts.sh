@@ -43,3 +43,7 @@ dist/large 10000 savings
 
 compile long_canals
 dist/long_canals
+
+compile wells
+dist/wells 10000 0
+dist/wells 4000 4
