@@ -2,8 +2,8 @@ import graph
 import random
 import ./src/bottlenecks { Bottleneck, Shortfall }
 import ./src/helpers {
-  Case, add_orders, ask, network_of, one_way, positions, pumped, random_case, random_links, two_way,
-  unlimited, with_orders, with_pumps, with_reserve, with_savings,
+  Case, add_orders, add_reserves, ask, network_of, one_way, positions, pumped, random_case,
+  random_links, two_way, unlimited, with_orders, with_pumps, with_reserve, with_savings,
 }
 import ./src/model
 import ./src/network { Junction, Link }
@@ -202,10 +202,8 @@ fn long_canal(edit rng: random.Rng, stretches: Int) -> Case {
 // test/growth.sh measures this.
 fn items_planned(seed: u64, stretches: Int) -> Int {
   var rng = random.new(seed)
-  Case { network, requests } = long_canal(edit rng, stretches)
-  named =
-    allocate(network, requests).bottlenecks.sum(limit => limit.links.size + limit.inflows.size)
-  network.junctions.size + network.links.size + requests.size + named
+  (given, listed) = sizes_planned(long_canal(edit rng, stretches))
+  given + listed
 }
 
 // Plans a canal of up to 10,000 junctions with orders or reserves, and returns how many requests
@@ -239,6 +237,45 @@ fn plan_with_pumps(seed: u64) -> Int {
 
   flows = allocate(case.network, case.requests).flows
   positions(flows.size).count(at => case.network.links[at].is_pumped and flows[at] != 0)
+}
+
+// Returns a long canal with wells along it, and maybe bypasses. It serves many junctions, or just
+// one at either end.
+fn canal_with_wells(edit rng: random.Rng, stretches: Int) -> Case {
+  var case = long_canal(edit rng, stretches)
+  count = case.network.junctions.size
+  (spacing, inflow) = (one_of(edit rng, [1, 2, 7]), one_of(edit rng, [5, 100, 1000]))
+  for at, edit junction in case.network.junctions {
+    junction.inflow = if at % spacing == 0 { inflow } else { 0 }
+  }
+
+  if rng.chance(0.3) {
+    end = one_of(edit rng, [0, count - 1])
+    case.requests = [ask(end, one_of(edit rng, [9 * count, unlimited]))]
+  }
+
+  if rng.chance(0.3) {
+    span = one_of(edit rng, [3, 10, 100])
+    for at in span..count { case.network.links.push(two_way(at - span, at, 2)) }
+  }
+
+  case
+}
+
+// Plans a case, and returns how many items its input has, and how many its bottlenecks list.
+fn sizes_planned(case: Case) -> (Int, Int) {
+  Case { network, requests } = case
+  limits = allocate(network, requests).bottlenecks
+  listed = limits.sum(limit => limit.links.size + limit.inflows.size + limit.reserves.size)
+  (network.junctions.size + network.links.size + requests.size, listed)
+}
+
+// test/cost.sh measures this.
+fn plan_with_wells(seed: u64) -> (Int, Int) {
+  var rng = random.new(seed)
+  var case = canal_with_wells(edit rng, 1600)
+  if rng.chance(0.3) { add_reserves(edit rng, edit case) }
+  sizes_planned(case)
 }
 
 // Returns each kind of network, first as it is and then with orders or reserves, and then each of

@@ -1,0 +1,31 @@
+#!/bin/sh
+set -eu
+
+# Checks what it costs to plan drawn canals with wells, of up to 4,800 junctions. A plan may take
+# 1.3 times the memory that its bottlenecks' lists hold, and 1,000 bytes for each item of its input.
+# stet counts that exactly, so this is the same on every machine.
+canals=1000
+
+for seed in $(seq 0 $((canals - 1))); do
+  echo "plan_with_wells($seed)"
+done | stet eval watershares.stet --cost --for 20m | awk -v canals=$canals '
+  /^plan_with_.* => \([0-9]+, [0-9]+\)$/ {
+    call = $1
+    given = substr($3, 2) + 0
+    listed = $4 + 0
+    next
+  }
+  /^ *cost: [0-9]+ units of work, and [0-9]+ bytes/ && call {
+    calls++
+    if ($7 > 1.3 * 8 * listed + 1000 * given) {
+      print call " takes " $7 " bytes, for lists of " 8 * listed
+      faults++
+    }
+    call = ""
+    next
+  }
+  { print }
+  END {
+    printf "%d of %d canals were measured, with %d faults.\n", calls, canals, faults
+    exit (calls != canals || faults > 0)
+  }'
