@@ -73,10 +73,21 @@ These shapes are known to grow faster:
 
 | Network | Junctions | Took |
 |-|-|-|
-| Sources in a row, where each bottleneck lists all those upstream | 10,000 | 1 s and 900 MB |
+| Sources in a row, where each bottleneck lists all those upstream | 10,000 | 0.7 s |
 | Two long canals side by side, where one feeds the other a little at each junction | 30,000 | 28 s |
 | Polders that each have a well, and draw from far-apart points on two dry canals | 100,000 | 17 s |
 | A dry grid of one-way links, with a few closed | 1,000,000 | 4 minutes |
+
+### Memory
+Bottlenecks can take far more memory than the network does. To reckon their size, count 8 bytes for
+each number in each one's `links`, `inflows` and `reserves`. Requests with the same bottleneck share
+it. Before a call, the most that can be is 8 bytes × the junctions with a request × the links and
+sources. Where the lists are long, the call peaks at under 1.3 times their size. Otherwise, allow
+about 1 KB for each junction.
+
+Take n wells in a row that all fall short, so that each bottleneck lists every well upstream. That's
+about n × n / 2 numbers, so 10,000 wells take 400 MB, and peak at 410 MB. Give each well four full
+inlets, and there are five times as many numbers, which take 2 GB (hosts/c/wells.c).
 
 ## What's proved, and what isn't
 A reserve is *closed* to lower priorities than its `reserve_rank`. The rest of an inflow is *plain*

@@ -166,19 +166,34 @@ fn Survey.bottlenecks_at(self, junctions: [Int]) -> (List<Size>, List<Bottleneck
       if limits.update(self, catchment, zone) { latest = none }
     }
 
-    number = latest else found.get_or_insert(limits.bottleneck(), found.size)
+    number = latest else number_of(limits.bottleneck(), edit found)
     found_at[goal] = number
     latest = number
   }
 
-  in_order_of_use(goals.map(goal => found_at[goal]), found.keys())
+  in_order_of_use(goals.map(goal => found_at[goal]), take found)
 }
 
-// Numbers the bottlenecks afresh, so that their order doesn't depend on the tour.
-fn in_order_of_use(used: [Size], bottlenecks: [Bottleneck]) -> (List<Size>, List<Bottleneck>) {
+// Returns the bottleneck's number, and adds it if it's new. `get_or_insert` would keep a copy, and
+// the original would leave a gap in the caller's memory that's too small for any longer list.
+fn number_of(take bottleneck: Bottleneck, edit found: Map<Bottleneck, Size>) -> Size {
+  if found.get(bottleneck) is some(number) { return number }
+  found.put(bottleneck, found.size)
+  found.size - 1
+}
+
+// Numbers the bottlenecks afresh, so that their order doesn't depend on the tour. Their lists can
+// take gigabytes, so they're moved and never copied.
+fn in_order_of_use(
+  used: [Size],
+  take found: Map<Bottleneck, Size>,
+) -> (List<Size>, List<Bottleneck>) {
   var new_numbers = Map<Size, Size>()
   numbers = used.map(number => new_numbers.get_or_insert(number, new_numbers.size))
-  (numbers, new_numbers.keys().map(number => bottlenecks[number]))
+  var entries = found.into_list(), bottlenecks = List<Bottleneck>()
+  entries.sort_by_int(((_, number)) => new_numbers[number])
+  for (bottleneck, _) in take entries { bottlenecks.push(bottleneck) }
+  (numbers, bottlenecks)
 }
 
 // The links into a catchment, and the sources inside it.
