@@ -22,6 +22,8 @@
     pumps less. So an order or a reserve never gives way to save pumping, and sources that tie are
     split to pump least.
 11. A planner who follows these rules by hand gets the plan's deliveries, to the unit.
+12. The order in which links are listed never changes a delivery, and doesn't turn a moment's work
+    into a long wait.
 
 ## Other rules
 - Each junction has its own inflow, so an authority can have several intakes. Each link says whether

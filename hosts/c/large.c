@@ -31,13 +31,6 @@ static const Scenario scenarios[] = {
     {"a wide grid with an intake everywhere", GRID, 1, FOUR_RANKS, 1000000},
 };
 
-// Returns the same numbers on every machine.
-static int64_t below(int64_t limit) {
-  static uint64_t state = 1;
-  state = state * 6364136223846793005u + 1442695040888963407u;
-  return (int64_t)(state >> 33) % limit;
-}
-
 static watershares_Link random_link(int64_t from, int64_t to, int64_t widest) {
   watershares_Direction direction =
       below(2) ? watershares_Direction_two_way : watershares_Direction_one_way;

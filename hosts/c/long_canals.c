@@ -21,6 +21,11 @@ static void add_link(int64_t from, int64_t to, int64_t capacity) {
   links[link_count++] = (watershares_Link){.from = from, .to = to, .capacity = capacity};
 }
 
+static void add_two_way_link(int64_t from, int64_t to, int64_t capacity) {
+  add_link(from, to, capacity);
+  links[link_count - 1].direction = watershares_Direction_two_way;
+}
+
 static void add_pump(int64_t from, int64_t to) {
   add_link(from, to, INT64_MAX);
   links[link_count - 1].is_pumped = true;
@@ -34,9 +39,9 @@ static void add_request(int64_t junction, int64_t amount, int64_t rank) {
 
 // Plans what has been added, and starts a new network. If that takes too much of the processor's
 // time, a signal ends the program.
-static watershares_Plan plan_in_time(const char *name) {
+static watershares_Plan plan_within(int seconds, const char *name) {
   fprintf(stderr, "Planning %s\n", name);
-  struct itimerval limit = {.it_value = {.tv_sec = MOST_SECONDS}};
+  struct itimerval limit = {.it_value = {.tv_sec = seconds}};
   CHECK(setitimer(ITIMER_VIRTUAL, &limit, NULL) == 0);
 
   watershares_Network network = {.junctions = {.data = junctions, .size = junction_count},
@@ -47,6 +52,8 @@ static watershares_Plan plan_in_time(const char *name) {
   junction_count = link_count = request_count = 0;
   return result.ok;
 }
+
+static watershares_Plan plan_in_time(const char *name) { return plan_within(MOST_SECONDS, name); }
 
 static void test_a_rank_for_each_well(void) {
   for (int at = 0; at < JUNCTIONS; at++) {
@@ -127,10 +134,7 @@ static watershares_Plan plan_sources_in_a_row(int64_t dike) {
         (watershares_Junction){.inflow = 10, .order = at, .reserve = 4, .reserve_rank = 1};
     add_request(at, dike, 1);
     add_request(at, 2, 2);
-    if (at == 0) continue;
-
-    add_link(at - 1, at, INT64_MAX);
-    links[link_count - 1].direction = watershares_Direction_two_way;
+    if (at > 0) add_two_way_link(at - 1, at, INT64_MAX);
   }
 
   return plan_in_time("sources in a row, each with its own order and a reserve");
@@ -198,6 +202,89 @@ static void test_a_staircase_of_pumps(void) {
   watershares_drop_Plan(&plan);
 }
 
+typedef enum { AS_GIVEN, REVERSED, SHUFFLED } Listing;
+
+static void swap_links(size_t a, size_t b) {
+  watershares_Link first = links[a];
+  links[a] = links[b];
+  links[b] = first;
+}
+
+static void list_links(Listing listing) {
+  for (size_t at = 0; at < link_count; at++) {
+    if (listing == REVERSED && at < link_count / 2) swap_links(at, link_count - 1 - at);
+    if (listing == SHUFFLED) swap_links(at, below(at + 1));
+  }
+}
+
+static void add_river(int count) {
+  for (int at = 0; at < count; at++) {
+    add_junction(at % 2 ? 0 : 1000);
+    if (at > 0) add_link(at - 1, at, INT64_MAX);
+  }
+}
+
+static void test_a_river_with_a_request_at_its_mouth(Listing listing, int count, int seconds) {
+  add_river(count);
+  add_request(count - 1, 1000000000, 0);
+  list_links(listing);
+
+  watershares_Plan plan = plan_within(seconds, "a river with a request at its mouth");
+  CHECK(plan.deliveries.data[0] == 500 * count && plan.bottlenecks.size == 1);
+  const watershares_Bottleneck *limit = &plan.bottlenecks.data[0];
+  CHECK(limit->links.size == 0 && (int)limit->inflows.size == count / 2);
+  for (int at = 0; at < count / 2; at++) CHECK(limit->inflows.data[at] == 2 * at);
+  watershares_drop_Plan(&plan);
+}
+
+static void test_a_river_with_its_first_rank_at_its_mouth(Listing listing) {
+  add_river(ROW);
+  for (int at = 0; at < ROW; at++) add_request(at, 10000, 4 - at / 2500);
+  list_links(listing);
+
+  watershares_Plan plan = plan_within(1, "a river with its first rank at its mouth");
+  for (int at = 0; at < ROW; at++) CHECK(plan.deliveries.data[at] == (at < 7500 ? 0 : 2000));
+  watershares_drop_Plan(&plan);
+}
+
+static void add_widening_canal(int count) {
+  for (int at = 0; at < count; at++) {
+    add_request(add_junction(at % 7 ? 0 : 5), 1000, at);
+    if (at > 0) add_two_way_link(at - 1, at, 10 * at);
+  }
+}
+
+static void test_a_widening_canal(Listing listing, int count, int seconds) {
+  add_widening_canal(count);
+  list_links(listing);
+
+  // Each request in turn gets what its canal adds, and its own well, until the water is gone.
+  watershares_Plan plan = plan_within(seconds, "a widening canal with wells along it");
+  int64_t left = 5 * ((count + 6) / 7);
+  for (int at = 0; at < count; at++) {
+    int64_t most = at % 7 ? 10 : 15;
+    CHECK(plan.deliveries.data[at] == (left < most ? left : most));
+    left -= plan.deliveries.data[at];
+  }
+
+  CHECK(count != ROW || (plan.deliveries.data[665] == 15 && plan.deliveries.data[666] == 5));
+  watershares_drop_Plan(&plan);
+}
+
+static void test_a_widening_canal_with_bypasses(Listing listing) {
+  add_widening_canal(ROW);
+  for (int at = 10; at < ROW; at++) add_two_way_link(at - 10, at, 2);
+  list_links(listing);
+
+  watershares_Plan plan = plan_within(5, "a widening canal with bypasses");
+  const int64_t first[] = {17, 12, 12, 12, 12, 12, 12, 17, 12, 12, 10, 10};
+  for (size_t at = 0; at < COUNT(first); at++) CHECK(plan.deliveries.data[at] == first[at]);
+  int64_t total = 0;
+  for (int at = 0; at < ROW; at++) total += plan.deliveries.data[at];
+  CHECK(total == 7145);
+  watershares_drop_Plan(&plan);
+}
+
 int main(void) {
   test_a_rank_for_each_well();
   test_a_dry_canal_with_side_ditches();
@@ -207,4 +294,13 @@ int main(void) {
   test_sources_whose_reserves_are_needed();
   test_a_canal_with_pumps_along_it();
   test_a_staircase_of_pumps();
+
+  for (Listing listing = AS_GIVEN; listing <= SHUFFLED; listing++) {
+    test_a_river_with_a_request_at_its_mouth(listing, ROW, 1);
+    test_a_river_with_a_request_at_its_mouth(listing, JUNCTIONS, 10);
+    test_a_river_with_its_first_rank_at_its_mouth(listing);
+    test_a_widening_canal(listing, ROW, 1);
+    test_a_widening_canal(listing, 30000, 10);
+    test_a_widening_canal_with_bypasses(listing);
+  }
 }
