@@ -262,6 +262,27 @@ fn canal_with_wells(edit rng: random.Rng, stretches: Int) -> Case {
   case
 }
 
+// Leaves the items as they are, or reverses or shuffles them.
+fn rearrange<T>(edit rng: random.Rng, edit items: [T]) {
+  kind = rng.below(3)
+  if kind == 1 { items.reverse() }
+  if kind == 2 { rng.shuffle(edit items) }
+}
+
+// Returns the case as another map might give it, with its junctions and links in another order.
+fn in_any_order(edit rng: random.Rng, take case: Case) -> Case {
+  var numbers = positions(case.network.junctions.size)
+  rearrange(edit rng, edit numbers)
+  rearrange(edit rng, edit case.network.links)
+  for at, junction in copy case.network.junctions { case.network.junctions[numbers[at]] = junction }
+  for edit request in case.requests { request.junction = numbers[request.junction] }
+  for edit link in case.network.links {
+    (link.from, link.to) = (numbers[link.from], numbers[link.to])
+  }
+
+  case
+}
+
 // Plans a case, and returns how many items its input has, and how many its bottlenecks list.
 fn sizes_planned(case: Case) -> (Int, Int) {
   Case { network, requests } = case
@@ -275,7 +296,7 @@ fn plan_with_wells(seed: u64) -> (Int, Int) {
   var rng = random.new(seed)
   var case = canal_with_wells(edit rng, 1600)
   if rng.chance(0.3) { add_reserves(edit rng, edit case) }
-  sizes_planned(case)
+  sizes_planned(in_any_order(edit rng, case))
 }
 
 // Returns each kind of network, first as it is and then with orders or reserves, and then each of
@@ -375,6 +396,25 @@ test "the order of the links makes no difference to the deliveries" (seed: u64) 
   var shuffled = copy network
   rng.shuffle(edit shuffled.links)
   expect allocate(shuffled, requests).deliveries == allocate(network, requests).deliveries
+}
+
+// Returns what each link carries, in a form that doesn't depend on how they're listed.
+fn loads_on(links: [Link], flows: [Int]) -> List<(Int, Int, Int, Int)> {
+  positions(links.size)
+    .map(at => (links[at].from, links[at].to, links[at].capacity, flows[at]))
+    .sorted()
+}
+
+// A search that takes the same steps in any listing can't be slow in just some of them.
+test "the order of the links makes no difference to the routes either" (seed: u64) {
+  var rng = random.new(seed)
+  for case in case_of_each_kind(seed) {
+    var shuffled = copy case.network
+    rng.shuffle(edit shuffled.links)
+    (before, after) = (allocate(case.network, case.requests), allocate(shuffled, case.requests))
+    expect after.deliveries == before.deliveries and after.intakes == before.intakes
+    expect loads_on(shuffled.links, after.flows) == loads_on(case.network.links, before.flows)
+  }
 }
 
 // The model's amounts are small, so this tries the rounding on large ones.

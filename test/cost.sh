@@ -1,14 +1,16 @@
 #!/bin/sh
 set -eu
 
-# Checks what it costs to plan drawn canals with wells, of up to 4,800 junctions. A plan may take
-# 1.3 times the memory that its bottlenecks' lists hold, and 1,000 bytes for each item of its input.
-# stet counts that exactly, so this is the same on every machine.
+# Checks what it costs to plan drawn canals with wells, of up to 4,800 junctions, whose junctions
+# and links come in any order. A plan may take 1.3 times the memory that its bottlenecks' lists
+# hold, and 1,000 bytes for each item of its input. Its work is limited for each item of both. stet
+# counts these exactly, so this is the same on every machine.
 canals=1000
+most_work=20000
 
 for seed in $(seq 0 $((canals - 1))); do
   echo "plan_with_wells($seed)"
-done | stet eval watershares.stet --cost --for 20m | awk -v canals=$canals '
+done | stet eval watershares.stet --cost --for 20m | awk -v canals=$canals -v most_work=$most_work '
   /^plan_with_.* => \([0-9]+, [0-9]+\)$/ {
     call = $1
     given = substr($3, 2) + 0
@@ -19,6 +21,10 @@ done | stet eval watershares.stet --cost --for 20m | awk -v canals=$canals '
     calls++
     if ($7 > 1.3 * 8 * listed + 1000 * given) {
       print call " takes " $7 " bytes, for lists of " 8 * listed
+      faults++
+    }
+    if ($2 > most_work * (given + listed)) {
+      printf "%s takes %d units of work for each item\n", call, $2 / (given + listed)
       faults++
     }
     call = ""
