@@ -55,7 +55,8 @@
   passes two counts twice. It's the whole network's sum that's least, and no rank has first call on
   a free canal.
 - Where several choices pump equally little, the plan uses any of them, but the same input always
-  gives the same plan, and no water runs in a circle.
+  gives the same plan, and no water runs in a circle. Listing the links in another order changes no
+  flow or intake either, except that links that are exactly alike may trade flows.
 - A bottleneck names the limits nearest to the request, in the plan that's returned. If two canals
   in a row are both full, the second is named, and widening it alone then shows the first.
 - A bottleneck's source is used up if it has given all its inflow, even as a reserve that's closed

@@ -29,7 +29,7 @@ export fn allocate(network: Network, requests: [Request]) -> Plan fails Problem 
   claim if succeeds { spares_reserves(network, requests, result) }
   claim if succeeds { pumps_least(network, requests, result) }
   claim if succeeds {
-    result.deliveries == divide(network.unmarked(), requests).deliveries
+    result.deliveries == divide(network.unmarked().sorted(), requests).deliveries
   }
 
   claim if succeeds {
@@ -67,30 +67,36 @@ export fn allocate(network: Network, requests: [Request]) -> Plan fails Problem 
 export fn describe(problem: Problem) -> Text { "{problem}" }
 
 fn draw_up(network: Network, requests: [Request]) -> (Plan, Prices) {
-  claim result.0.deliveries == divide(network.unmarked(), requests).deliveries
+  claim result.0.deliveries == divide(network.unmarked().sorted(), requests).deliveries
+
+  // The search only sees sorted links, so it takes the same steps however they were listed.
+  order = network.link_order()
+  sorted = network.relisted(order)
 
   // Sharing never sees which links are pumped, so that can't change a delivery.
   var division = if network.has_pumps() {
-    divide(network.unmarked(), requests)
+    divide(network.unmarked().sorted(), requests)
   } else {
-    divide(network, requests)
+    divide(sorted, requests)
   }
 
-  circles.remove(network.junctions.size, network.links, edit division.flows)
-  var intakes = intakes_for(network, requests, division), prices = Prices {}
-  if network.runs_a_pump(division.flows) {
-    prices = pumping.minimize(network, intakes, edit division.flows)
-    circles.remove(network.junctions.size, network.links, edit division.flows)
-    intakes = intakes_for(network, requests, division)
+  circles.remove(sorted.junctions.size, sorted.links, edit division.flows)
+  var intakes = intakes_for(sorted, requests, division), prices = Prices {}
+  if sorted.runs_a_pump(division.flows) {
+    prices = pumping.minimize(sorted, intakes, edit division.flows)
+    circles.remove(sorted.junctions.size, sorted.links, edit division.flows)
+    intakes = intakes_for(sorted, requests, division)
   }
+
+  var flows = List.filled(order.size, 0)
+  for place, at in order { flows[at] = division.flows[place] }
 
   reserve_intakes =
     List.filled_by(intakes.size, at => max(intakes[at] - network.junctions[at].plain(), 0))
-  (shortfalls, limits) =
-    bottlenecks.explain(network, requests, division.deliveries, division.flows, intakes)
+  (shortfalls, limits) = bottlenecks.explain(network, requests, division.deliveries, flows, intakes)
   plan = Plan {
     deliveries: division.deliveries,
-    flows: division.flows,
+    flows,
     intakes,
     shortfalls,
     bottlenecks: limits,
