@@ -39,3 +39,11 @@ test "no circle is left, no flow grows, and no junction gains or loses" (seed: u
   expect gains.all(gain => gain == 0)
   expect graph.dependency_order(List.filled_by(count, at => at), streams) is :sorted(_)
 }
+
+test "many circles that share one long canal are taken out in time" {
+  count = 100_000
+  canal = List.filled_by(count - 1, at => one_way(at, at + 1, count))
+  links = canal + List.filled_by(count - 1, at => one_way(count - 1, at, 1))
+  flows = List.filled_by(count - 1, at => at + 1) + List.filled(count - 1, 1)
+  expect without_circles(count, links, flows).all(flow => flow == 0)
+}
