@@ -1,5 +1,5 @@
 import random
-import ./helpers { one_way, random_links, two_way }
+import ./helpers { one_way, positions, random_links, two_way }
 
 fn without_circles(junction_count: Size, links: [Link], take flows: List<Int>) -> List<Int> {
   remove(junction_count, links, edit flows)
@@ -46,4 +46,27 @@ test "many circles that share one long canal are taken out in time" {
   links = canal + List.filled_by(count - 1, at => one_way(count - 1, at, 1))
   flows = List.filled_by(count - 1, at => at + 1) + List.filled(count - 1, 1)
   expect without_circles(count, links, flows).all(flow => flow == 0)
+}
+
+// Each junction of a canal sends a little back upstream, to a drawn distance, and nothing else
+// flows. A test may only take so many steps, and going round each circle would take far more.
+test "circles of any length are taken out in time, however the junctions are numbered" {
+  var rng = random.new(1), numbers = positions(100_000), links = List<Link>()
+  (count, reach) = (numbers.size, each(30, 30_000))
+  if each(false, true) { rng.shuffle(edit numbers) }
+
+  var changes = List.filled(count, 0), carried = 0
+  for at in 1..count {
+    (to, flow) = (max(at - rng.between(1, reach), 0), rng.between(1, 3))
+    links.push(one_way(numbers[at], numbers[to], flow))
+    changes[to] += flow
+    changes[at] -= flow
+  }
+
+  for at in 1..count {
+    carried += changes[at - 1]
+    links.push(one_way(numbers[at - 1], numbers[at], carried))
+  }
+
+  expect without_circles(count, links, links.map(link => link.capacity)).all(flow => flow == 0)
 }
