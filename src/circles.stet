@@ -3,69 +3,69 @@
 import graph
 import ./network { Link }
 import ./routing
+import ./streams { Streams }
 
 // Lowers flows until no circle is left. What each junction gains or loses stays the same.
 pub fn remove(junction_count: Size, links: [Link], edit flows: [Int]) {
   var walk = Walk {
     links,
     neighbors: routing.neighbors_of(junction_count, links),
-    marks: List.filled(junction_count, Mark.unseen),
+    marks: List.filled(junction_count, Mark.mouth),
     tried: List.filled(junction_count, 0),
+    streams: Streams(junction_count),
   }
 
   for start in 0..junction_count {
-    if walk.marks[start] is :unseen { walk.enter(start) }
-    while walk.path.last() is some(junction) { walk.step(junction, edit flows) }
+    while walk.marks[start] is not :clear { walk.step(walk.streams.mouth_of(start), edit flows) }
   }
 }
 
-// A junction is clear once we know that no water from it runs into a circle.
-type Mark = unseen | on_path | clear
+// A junction is clear once we know that no water from it runs into a circle. Until then, it's
+// joined while the walk follows one of its links.
+type Mark = mouth | joined | clear
 
-// A depth-first walk that follows the water.
+// A depth-first walk that follows the water. Thousands of circles may share one long canal, so it
+// keeps the ways that it has been as streams, and never goes along them a link at a time again.
 type Walk {
   links: [Link],
   neighbors: graph.Network,
   marks: List<Mark>,
-  // How many of each junction's links are done with. The path leaves it by the next one.
+  // How many of each junction's links are done with. The walk leaves it by the next one.
   tried: List<Int>,
-  path: List<Int> = [],
+  // These keep the flow of each link that's being followed, until it's cut.
+  streams: Streams,
 }
 
-fn Walk.enter(edit self, junction: Int) {
-  @marks[junction] = :on_path
-  @path.push(junction)
+// Follows the water on from the mouth of a stream, or clears it if there's none to follow.
+fn Walk.step(edit self, mouth: Int, edit flows: [Int]) {
+  while @next(mouth) is some(neighbor) {
+    flow = @outflow(mouth, flows)
+    if flow == 0 or @marks[neighbor] is :clear {
+      @tried[mouth] += 1
+    } else if @streams.mouth_of(neighbor) == mouth {
+      (drained, dry) = @streams.drain(neighbor, flow)
+      @set_outflow(mouth, flow - drained, edit flows)
+      if dry is some(junction) { @cut(junction, edit flows) }
+    } else {
+      @streams.join(mouth, neighbor, flow)
+      @marks[mouth] = :joined
+      return
+    }
+  }
+
+  @marks[mouth] = :clear
+  for neighbor in copy @neighbors.successors(mouth) {
+    if @marks[neighbor] is :joined and @next(neighbor) == mouth { @cut(neighbor, edit flows) }
+  }
 }
 
-fn Walk.step(edit self, junction: Int, edit flows: [Int]) {
-  neighbor = @neighbors.successors(junction).get(@tried[junction]) else {
-    @marks[junction] = :clear
-    _ = @path.pop()
-    return
-  }
-
-  if @outflow(junction, flows) == 0 or @marks[neighbor] is :clear {
-    @tried[junction] += 1
-  } else if @marks[neighbor] is :unseen {
-    @enter(neighbor)
-  } else {
-    @drain_circle(neighbor, edit flows)
-  }
+fn Walk.cut(edit self, junction: Int, edit flows: [Int]) {
+  @set_outflow(junction, @streams.cut(junction), edit flows)
+  @marks[junction] = :mouth
 }
 
-// Empties the weakest link of the circle that the path has closed, and backs up to its start.
-fn Walk.drain_circle(edit self, start: Int, edit flows: [Int]) {
-  at = @path.find_last_where(junction => junction == start) else panic("start is on the path")
-  circle = @path.split_off(at)
-  var least = Int.max_value()
-  for junction in circle { least = min(least, @outflow(junction, flows)) }
-  for junction in circle {
-    link = @exit(junction)
-    flows[link] -= least * flows[link].sign()
-    @marks[junction] = :unseen
-  }
-
-  @enter(start)
+fn Walk.next(self, junction: Int) -> Int? {
+  Int(try @neighbors.successors(junction).get(@tried[junction]))
 }
 
 fn Walk.exit(self, junction: Int) -> Int { @neighbors.out_edges(junction)[@tried[junction]] }
@@ -74,4 +74,9 @@ fn Walk.outflow(self, junction: Int, flows: [Int]) -> Int {
   link = @exit(junction)
   source = if flows[link] > 0 { @links[link].from } else { @links[link].to }
   if source == junction { flows[link].abs() } else { 0 }
+}
+
+fn Walk.set_outflow(self, junction: Int, amount: Int, edit flows: [Int]) {
+  link = @exit(junction)
+  flows[link] = amount * flows[link].sign()
 }
