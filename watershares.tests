@@ -16,6 +16,15 @@ test "only the water that's delivered is drawn" {
   expect plan.deliveries == [25, 7] and plan.flows == [20, -5] and plan.intakes == [27, 0, 5]
 }
 
+test "water that's gathered from many wells, and then isn't needed, stays undrawn" {
+  links = List.filled_by(999, at => one_way(at, at + 1, unlimited))
+  network = network_of(List.filled_by(1000, at => if at % 2 == 0 { 10 } else { 0 }), links)
+  var rng = random.new(each(0..9))
+  case = in_any_order(edit rng, Case { network, requests: [ask(999, 4500)] })
+  plan = allocate(case.network, case.requests)
+  expect plan.deliveries == [4500] and plan.intakes.sum() == 4500
+}
+
 test "invalid input is refused" {
   expect allocate(network_of([1], []), [ask(1, 1)]) fails :request_from_nowhere(0)
 }

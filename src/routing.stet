@@ -1,14 +1,16 @@
 // Moves water from the junctions that have some to spare to those that lack it.
 //
-// This is the push-relabel method for a maximum flow, run backward: a junction that lacks water
-// pulls it from a neighbor nearer to a supply, which then lacks it in turn. Pulling leaves unneeded
-// water where it entered, and brings a long canal's many small wants upstream in one sweep. The
-// graph package's max_flow can't be used, since its capacities have only 32 bits.
+// This is the push-relabel method for a maximum flow, run in both directions by turns. A junction
+// that lacks water pulls it from a neighbor nearer to a supply, which then lacks it in turn. That
+// brings a long canal's many small wants upstream in one sweep, but is slow to gather many small
+// supplies. Pushing spare water toward a lack does the opposite. The graph package's max_flow can't
+// be used, since its capacities have only 32 bits.
 import graph
 import ./network { Link }
 
 pub type Outcome =
   // Every junction got what it lacked. Holds each link's flow, which is negative if it runs back.
+  // Spare water may have been moved for nothing, which `leftovers.send_back` undoes.
   | routed(List<i128>)
   // Some didn't. Flags the smallest set of junctions that lacks the most with all its links in
   // full.
@@ -25,11 +27,9 @@ pub fn route(links: [Link], take balances: List<i128>, parts: Int) -> Outcome {
     balances,
   }
 
-  while router.run_round() {}
-
-  lacking = router.junctions_where(balance => balance < 0)
-  if lacking.is_empty() { return :routed(take router.flows) }
-  :blocked(router.search(lacking, :upstream).distances.map(distance => distance != unreached))
+  router.run()
+  if router.balances.all(balance => balance >= 0) { return :routed(take router.flows) }
+  :blocked(router.search(:lack).distances.map(distance => distance != unreached))
 }
 
 // Carries on from these flows, until no spare water can reach a junction that lacks some. Returns
@@ -47,7 +47,7 @@ pub fn resume(
     balances,
   }
 
-  while router.run_round() {}
+  router.run()
   (take router.flows, take router.balances)
 }
 
@@ -65,7 +65,12 @@ type Router {
   balances: List<i128>,
 }
 
-type Heading = upstream | downstream
+// What a round moves: each lack toward spare water, or spare water toward a lack.
+type Load = lack | spare
+
+fn Load.opposite(self) -> Load {
+  if self is :lack { :spare } else { :lack }
+}
 
 // The junctions that a search reached, nearest first, and every junction's distance in links.
 type Search { order: List<Int>, distances: List<Int> }
@@ -76,32 +81,44 @@ const unreached = -1
 // work.
 const sweeps_per_round = 2
 
-// Pulls water for a while. Returns false if no spare water can reach a junction that lacks some.
-fn Router.run_round(edit self) -> Bool {
-  Search { order, distances: measured } =
-    @search(@junctions_where(balance => balance > 0), :downstream)
+// Most networks need only a few rounds, and then no spare water is moved for nothing.
+const rounds_per_turn = 4
 
-  if not order.any(junction => @balances[junction] < 0) { return false }
+// Moves water until none that's spare can reach a junction that lacks some.
+fn Router.run(edit self) {
+  loop {
+    for load in Load.all {
+      for _ in 0..rounds_per_turn {
+        if not @take_shortest_ways(load) { return }
+      }
+    }
+  }
+}
 
-  // Going from the farthest junction to the nearest lets wants merge on their way upstream.
+// Moves the load for a while. Returns false if no spare water can reach a junction that lacks some.
+fn Router.take_shortest_ways(edit self, load: Load) -> Bool {
+  Search { order, distances: measured } = @search(load.opposite())
+  if not order.any(junction => @held(load, junction) > 0) { return false }
+
+  // Going from the farthest junction to the nearest lets loads merge on their way.
   for junction in reverse order {
-    if @balances[junction] < 0 {
-      @pull_into(junction, measured, _ => {})
+    if @held(load, junction) > 0 {
+      @pass_nearer(load, junction, measured, _ => {})
     }
   }
 
-  // Those that still lack water met a full link or a spent supply, and look for a way round it.
+  // What's left met a full link or a spent goal, and looks for a way round it.
   var distances = measured, queue = Deque<Int>()
   for junction in reverse order {
-    if @balances[junction] < 0 { queue.push_back(junction) }
+    if @held(load, junction) > 0 { queue.push_back(junction) }
   }
 
   var work_left = sweeps_per_round * (@balances.size + 2 * @links.size)
   while work_left > 0 and queue.pop_front() is some(junction) {
-    @pull_into(junction, distances, neighbor => queue.push_back(neighbor))
+    @pass_nearer(load, junction, distances, neighbor => queue.push_back(neighbor))
     work_left -= 1 + @neighbors.successors(junction).size
-    if @balances[junction] < 0 {
-      // All the links from nearer junctions are full, so any supply is further off than it seemed.
+    if @held(load, junction) > 0 {
+      // All the links to nearer junctions are full, so any goal is further off than it seemed.
       distances[junction] += 1
       queue.push_back(junction)
     }
@@ -110,19 +127,31 @@ fn Router.run_round(edit self) -> Bool {
   true
 }
 
-// Pulls what the junction lacks from its nearer neighbors, and reports those that now lack water.
-fn Router.pull_into(edit self, junction: Int, distances: [Int], on_lacking: fn(Int)) {
-  for at, neighbor in @neighbors.successors(junction) {
+// Passes the junction's load to its nearer neighbors, and reports those that had none before.
+fn Router.pass_nearer(edit self, load: Load, junction: Int, distances: [Int], on_loaded: fn(Int)) {
+  for at in 0..@neighbors.successors(junction).size {
+    neighbor = @neighbors.successors(junction)[at]
     if distances[neighbor] == unreached or distances[neighbor] >= distances[junction] { continue }
 
-    link = @neighbors.out_edges(junction)[at]
-    amount = min(-@balances[junction], @room_toward(junction, link))
-    if 0 <= @balances[neighbor] < amount { on_lacking(neighbor) }
-    @flows[link] += if @links[link].to == junction { amount } else { -amount }
-    @balances[neighbor] -= amount
-    @balances[junction] += amount
+    had_none = @held(load, neighbor) <= 0
+    @pass(load, junction, neighbor, @neighbors.out_edges(junction)[at])
+    if had_none and @held(load, neighbor) > 0 { on_loaded(neighbor) }
     if @balances[junction] == 0 { return }
   }
+}
+
+// Returns how much of the load the junction has. It's negative if it has the opposite.
+fn Router.held(self, load: Load, junction: Int) -> i128 {
+  if load is :lack { -@balances[junction] } else { @balances[junction] }
+}
+
+// Passes as much of the junction's load to the neighbor as the link has room for.
+fn Router.pass(edit self, load: Load, junction: Int, neighbor: Int, link: Int) {
+  (giver, receiver) = if load is :lack { (neighbor, junction) } else { (junction, neighbor) }
+  amount = min(@held(load, junction), @room_toward(receiver, link))
+  @flows[link] += if @links[link].to == receiver { amount } else { -amount }
+  @balances[giver] -= amount
+  @balances[receiver] += amount
 }
 
 // Returns how much more the link could bring to one of its ends, counting what it now takes away.
@@ -134,25 +163,20 @@ fn Router.room_toward(self, end: Int, link: Int) -> i128 {
   }
 }
 
-fn Router.junctions_where(self, is_wanted: fn(i128) -> Bool) -> List<Int> {
-  var found = List<Int>()
-  for junction, balance in @balances {
-    if is_wanted(balance) { found.push(junction) }
+// Finds the junctions that this load could be passed to.
+fn Router.search(self, load: Load) -> Search {
+  var order = List<Int>(), distances = List.filled(@balances.size, unreached), next = 0
+  for junction in 0..@balances.size {
+    if @held(load, junction) > 0 { order.push(junction) }
   }
 
-  found
-}
-
-// Finds the junctions that could be sent water from `starts`, or upstream, could send it to them.
-fn Router.search(self, take starts: List<Int>, heading: Heading) -> Search {
-  var order = starts, distances = List.filled(@balances.size, unreached), next = 0
   for start in order { distances[start] = 0 }
   while order.get(next) is some(junction) {
     next += 1
     for at, neighbor in @neighbors.successors(junction) {
       if distances[neighbor] != unreached { continue }
 
-      receiver = if heading is :downstream { Int(neighbor) } else { junction }
+      receiver = if load is :spare { Int(neighbor) } else { junction }
       if @room_toward(receiver, @neighbors.out_edges(junction)[at]) > 0 {
         distances[neighbor] = distances[junction] + 1
         order.push(neighbor)

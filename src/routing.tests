@@ -1,5 +1,6 @@
 import random
 import ./helpers { capacity_into, is_in, one_way, random_links, two_way, unlimited }
+import ./leftovers
 
 test "only the water that's lacking is moved" {
   expect route([one_way(0, 1, 9), one_way(1, 2, 9)], [8, -2, -3], 1) == :routed([5, 3])
@@ -39,11 +40,12 @@ test "it finds flows, or else the set that's worst off" (seed: u64) {
 
   match route(links, balances, parts) {
     :routed(flows) => {
-      var left = copy balances
+      var left = copy balances, needed = flows.map(flow => Int(flow))
+      leftovers.send_back(links, balances, edit needed)
       for at, link in links {
         expect -link.back_capacity() * parts <= flows[at] <= link.capacity * parts
-        left[link.from] -= flows[at]
-        left[link.to] += flows[at]
+        left[link.from] -= needed[at]
+        left[link.to] += needed[at]
       }
 
       for junction, balance in balances { expect 0 <= left[junction] <= max(balance, 0) }

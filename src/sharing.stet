@@ -4,6 +4,7 @@
 // in proportion. If the links can carry those shares, they stand. If not, some of its junctions
 // can't get theirs even with every link into them full. Those links are then fixed at their
 // capacity, and the two sides are shared as separate basins. This is Fujishige's decomposition.
+import ./leftovers
 import ./network { Link, Network, Request }
 import ./routing
 
@@ -36,7 +37,9 @@ pub fn divide(network: Network, requests: [Request]) -> Division {
       :routed(flows) => {
         for want in basin.wants { division.deliveries[want.request] += level.whole_units(want) }
         if level.parts() == 1 {
-          for at, flow in flows { division.flows[basin.link_ids[at]] = Int(flow) }
+          var needed = flows.map(flow => Int(flow))
+          leftovers.send_back(basin.links, basin.balances_at(level), edit needed)
+          for at, flow in needed { division.flows[basin.link_ids[at]] = flow }
         } else {
           pending.push(basin.odd_units(level))
         }
