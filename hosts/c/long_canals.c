@@ -285,6 +285,24 @@ static void test_a_widening_canal_with_bypasses(Listing listing) {
   watershares_drop_Plan(&plan);
 }
 
+static void test_ordered_sources_with_far_reaching_links(Listing listing) {
+  for (int at = 0; at < ROW; at++) {
+    junctions[add_junction(0)] = (watershares_Junction){.inflow = 100, .order = at};
+    add_request(at, 10, 1);
+    if (at > 0) add_link(at - 1, at, 30 * at);
+  }
+
+  for (int at = 0; at < ROW; at++) add_two_way_link(at, 37 * at % ROW, 1);
+  for (int at = 0; at < ROW - 1; at++) add_link(ROW - 1, at, 3);
+  list_links(listing);
+
+  watershares_Plan plan = plan_within(5, "sources in order, with narrow links that reach far");
+  const int64_t *intakes = plan.intakes.data;
+  CHECK(plan.shortfalls.size == 0 && intakes[0] == 40 && intakes[1] == 42 && intakes[2408] == 36);
+  for (int at = 2409; at < ROW; at++) CHECK(intakes[at] == 0);
+  watershares_drop_Plan(&plan);
+}
+
 int main(void) {
   test_a_rank_for_each_well();
   test_a_dry_canal_with_side_ditches();
@@ -302,5 +320,6 @@ int main(void) {
     test_a_widening_canal(listing, ROW, 1);
     test_a_widening_canal(listing, 30000, 10);
     test_a_widening_canal_with_bypasses(listing);
+    test_ordered_sources_with_far_reaching_links(listing);
   }
 }
