@@ -308,6 +308,23 @@ fn plan_with_wells(seed: u64) -> (Int, Int) {
   sizes_planned(in_any_order(edit rng, case))
 }
 
+// Plans a canal whose sources each have their own order, and whose junctions have narrow links that
+// reach far. test/cost.sh measures this.
+fn plan_with_shortcuts(seed: u64) -> (Int, Int) {
+  var rng = random.new(seed)
+  var case = canal_with_wells(edit rng, 1600)
+  count = case.network.junctions.size
+  (slope, stride) = (one_of(edit rng, [1, -1]), one_of(edit rng, [2, 37]))
+  (has_hub, hub) = (rng.chance(0.7), one_of(edit rng, [0, count - 1]))
+  for at in 0..count {
+    case.network.junctions[at].order = slope * at
+    case.network.links.push(two_way(at, stride * at % count, 1))
+    if has_hub { case.network.links.push(one_way(hub, at, 3)) }
+  }
+
+  sizes_planned(in_any_order(edit rng, case))
+}
+
 // Returns each kind of network, first as it is and then with orders or reserves, and then each of
 // those with pumps.
 fn case_of_each_kind(seed: u64) -> List<Case> {
