@@ -3,8 +3,9 @@
 // This is the push-relabel method for a maximum flow, run in both directions by turns. A junction
 // that lacks water pulls it from a neighbor nearer to a supply, which then lacks it in turn. That
 // brings a long canal's many small wants upstream in one sweep, but is slow to gather many small
-// supplies. Pushing spare water toward a lack does the opposite. The graph package's max_flow can't
-// be used, since its capacities have only 32 bits.
+// supplies. Pushing spare water toward a lack does the opposite. Each turn ends with a sweep
+// along the widest ways, in case the shortest are too narrow. The graph package's max_flow can't be
+// used, since its capacities have only 32 bits.
 import graph
 import ./network { Link }
 
@@ -81,7 +82,7 @@ const unreached = -1
 // work.
 const sweeps_per_round = 2
 
-// Most networks need only a few rounds, and then no spare water is moved for nothing.
+// Most networks need only a few rounds along the shortest ways, and those are the cheapest kind.
 const rounds_per_turn = 4
 
 // Moves water until none that's spare can reach a junction that lacks some.
@@ -91,6 +92,8 @@ fn Router.run(edit self) {
       for _ in 0..rounds_per_turn {
         if not @take_shortest_ways(load) { return }
       }
+
+      @take_widest_ways(load)
     }
   }
 }
@@ -138,6 +141,67 @@ fn Router.pass_nearer(edit self, load: Load, junction: Int, distances: [Int], on
     if had_none and @held(load, neighbor) > 0 { on_loaded(neighbor) }
     if @balances[junction] == 0 { return }
   }
+}
+
+// Moves the load in one sweep that favors wide links, however far they lead. The shortest ways may
+// be a few narrow links, which would fill in each round and leave others just like them.
+fn Router.take_widest_ways(edit self, load: Load) {
+  for way in @widest_ways(load) {
+    if @held(load, way.junction) > 0 { @pass(load, way.junction, way.neighbor, way.link) }
+  }
+}
+
+// A link by which a junction could pass its load to a neighbor.
+type Way { junction: u32, neighbor: u32, link: u32 }
+
+// A junction that could be lined up next. Its width is how much of the load it could use up itself,
+// or pass to those that are already in line.
+type Candidate { junction: u32, width: i128, found_at: u32 }
+
+// In a tie the one that was found last is better, so that a canal is followed to its end.
+fn is_better(a: Candidate, b: Candidate) -> Bool {
+  a.width > b.width or (a.width == b.width and a.found_at > b.found_at)
+}
+
+// Lines the junctions up, always taking the widest next, which is Fujishige's maximum adjacency
+// order. Returns the ways up the line, starting from its back. Each junction's come in the order of
+// its neighbors' places, so a wide canal fills its side links before it passes the rest along.
+fn Router.widest_ways(self, load: Load) -> List<Way> {
+  var widths = List.filled_by(@balances.size, junction => max(-@held(load, junction), 0))
+  var candidates = Heap<Candidate>(), found = u32(0), loads_left = 0
+  for junction, width in widths {
+    if @held(load, junction) > 0 { loads_left += 1 }
+    if width == 0 { continue }
+
+    found += 1
+    candidates.push(Candidate { junction: u32(junction), width, found_at: found }, is_better)
+  }
+
+  var places = List.filled(@balances.size, unreached), line_size = 0, ways = List<Way>()
+  while loads_left > 0 and candidates.pop(is_better) is some(best) {
+    last = best.junction
+    if places[last] != unreached { continue }
+
+    places[last] = line_size
+    line_size += 1
+    if @held(load, last) > 0 { loads_left -= 1 }
+    for at, junction in @neighbors.successors(last) {
+      if places[junction] != unreached { continue }
+
+      link = @neighbors.out_edges(last)[at]
+      room = @room_toward(if load is :lack { junction } else { last }, link)
+      if room == 0 { continue }
+
+      // Unlimited links can add up to more than this, but no load is as large.
+      widths[junction] = widths[junction].checked_add(room) else i128.max_value()
+      found += 1
+      candidates.push(Candidate { junction, width: widths[junction], found_at: found }, is_better)
+      ways.push(Way { junction, neighbor: last, link })
+    }
+  }
+
+  ways.sort_by_int(way => -places[way.junction])
+  ways
 }
 
 // Returns how much of the load the junction has. It's negative if it has the opposite.

@@ -59,3 +59,50 @@ test "it finds flows, or else the set that's worst off" (seed: u64) {
     }
   }
 }
+
+// Few small networks need more than their first rounds, so this takes the others in a drawn order.
+test "any rounds keep the limits and the water, and make progress while there's a way" (seed: u64) {
+  var rng = random.new(seed)
+  (count, parts) = (rng.between(1, 12), rng.between(1, 3))
+  links = random_links(edit rng, count, 30, 5)
+  balances = List.filled_by(count, _ => i128(rng.between(-9, 9)))
+  flows = List.filled(links.size, i128(0))
+  var router = Router { links, parts, neighbors: neighbors_of(count, links), flows, balances }
+  for _ in 0..4 {
+    lacking = router.balances.sum(balance => max(-balance, 0))
+    has_a_way = router.search(:spare).order.any(junction => router.balances[junction] < 0)
+    load: Load = if rng.chance(0.5) { :lack } else { :spare }
+    if rng.chance(0.7) {
+      router.take_widest_ways(load)
+    } else {
+      expect router.take_shortest_ways(load) == has_a_way
+    }
+
+    still_lacking = router.balances.sum(balance => max(-balance, 0))
+    expect if has_a_way { still_lacking < lacking } else { still_lacking == lacking }
+
+    var left = copy balances
+    for at, link in links {
+      expect -link.back_capacity() * parts <= router.flows[at] <= link.capacity * parts
+      left[link.from] -= router.flows[at]
+      left[link.to] += router.flows[at]
+    }
+
+    expect left == router.balances
+  }
+}
+
+test "a sweep along the widest ways copes with many unlimited links in the most parts" {
+  links = List.filled(5, two_way(0, 1, unlimited))
+  most = i128(unlimited) * unlimited
+  var router = Router {
+    links,
+    parts: unlimited,
+    neighbors: neighbors_of(2, links),
+    flows: List.filled(5, i128(0)),
+    balances: [most, -most],
+  }
+
+  router.take_widest_ways(each(Load.all))
+  expect router.balances == [0, 0]
+}
