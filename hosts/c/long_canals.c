@@ -303,6 +303,27 @@ static void test_ordered_sources_with_far_reaching_links(Listing listing) {
   watershares_drop_Plan(&plan);
 }
 
+// All the side links are needed, and the widest that's left is always the one nearest the head.
+static void test_a_canal_that_feeds_another_at_each_junction(Listing listing) {
+  int64_t length = JUNCTIONS / 2, total = 0;
+  for (int at = 0; at < length; at++) {
+    int64_t feeder = add_junction(at == 0 ? INT64_MAX : 0), side = add_junction(0);
+    add_link(feeder, side, length - at);
+    total += length - at;
+    if (at == 0) continue;
+
+    add_two_way_link(feeder - 2, feeder, INT64_MAX);
+    add_link(side - 2, side, INT64_MAX);
+  }
+
+  add_request(JUNCTIONS - 1, 2 * total, 0);
+  list_links(listing);
+
+  watershares_Plan plan = plan_in_time("a canal that feeds another at each junction");
+  CHECK(plan.deliveries.data[0] == total && (int)plan.bottlenecks.data[0].links.size == length);
+  watershares_drop_Plan(&plan);
+}
+
 int main(void) {
   test_a_rank_for_each_well();
   test_a_dry_canal_with_side_ditches();
@@ -321,5 +342,6 @@ int main(void) {
     test_a_widening_canal(listing, 30000, 10);
     test_a_widening_canal_with_bypasses(listing);
     test_ordered_sources_with_far_reaching_links(listing);
+    test_a_canal_that_feeds_another_at_each_junction(listing);
   }
 }
