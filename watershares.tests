@@ -325,6 +325,32 @@ fn plan_with_shortcuts(seed: u64) -> (Int, Int) {
   sizes_planned(in_any_order(edit rng, case))
 }
 
+// Plans canals side by side, each of which feeds the next at every junction. A river enters the
+// first, and one request draws from the last. test/cost.sh measures this.
+fn plan_with_side_links(seed: u64) -> (Int, Int) {
+  var rng = random.new(seed), links = List<Link>()
+  (width, length) = (rng.between(2, 3), 1600)
+  for lane in 0..width {
+    (is_two_way, trend) = (rng.chance(0.5), one_of(edit rng, Trend.all))
+    for stretch in 1..=length {
+      at = (stretch - 1) * width + lane
+      if lane > 0 {
+        links.push(one_way(at - 1, at, 10 * trend.at(stretch, length)))
+      }
+
+      if stretch == length { continue }
+
+      link = one_way(at, at + width, unlimited)
+      links.push(if is_two_way { Link { ..link, direction: :two_way } } else { link })
+    }
+  }
+
+  var network = network_of(List.filled(width * length, 0), links)
+  network.junctions[width * one_of(edit rng, [0, length / 2])].inflow = unlimited
+  outlet = width * one_of(edit rng, [length / 2, length]) - 1
+  sizes_planned(in_any_order(edit rng, Case { network, requests: [ask(outlet, 1 << 40)] }))
+}
+
 // Returns each kind of network, first as it is and then with orders or reserves, and then each of
 // those with pumps.
 fn case_of_each_kind(seed: u64) -> List<Case> {
