@@ -154,49 +154,55 @@ fn Router.take_widest_ways(edit self, load: Load) {
 // A link by which a junction could pass its load to a neighbor.
 type Way { junction: u32, neighbor: u32, link: u32 }
 
-// A junction that could be lined up next. Its width is how much of the load it could use up itself,
-// or pass to those that are already in line.
-type Candidate { junction: u32, width: i128, found_at: u32 }
+// A junction that could be lined up next. Its width is that of its widest way to the line, or of
+// what it could use up itself, and its distance is from the load.
+type Candidate { junction: u32, width: u32, distance: u32 }
 
-// In a tie the one that was found last is better, so that a canal is followed to its end.
-fn is_better(a: Candidate, b: Candidate) -> Bool {
-  a.width > b.width or (a.width == b.width and a.found_at > b.found_at)
+// Widths count binary digits, so that ways that are about as wide tie.
+fn width_of(amount: i128) -> u32 {
+  high = Int(amount >> 64)
+  u32(if high > 0 { 64 + high.bit_width() } else { 64 - u64(amount).leading_zeros() })
 }
 
-// Lines the junctions up, always taking the widest next, which is Fujishige's maximum adjacency
-// order. Returns the ways up the line, starting from its back. Each junction's come in the order of
+// In a tie the farther one is better, since the load will pass the others on its way there.
+fn is_better(a: Candidate, b: Candidate) -> Bool { (a.width, a.distance) > (b.width, b.distance) }
+
+// Lines up the junctions that the load can reach, starting from its goals and always taking the
+// widest next. Returns the ways up the line, from its back. Each junction's come in the order of
 // its neighbors' places, so a wide canal fills its side links before it passes the rest along.
 fn Router.widest_ways(self, load: Load) -> List<Way> {
-  var widths = List.filled_by(@balances.size, junction => max(-@held(load, junction), 0))
-  var candidates = Heap<Candidate>(), found = u32(0), loads_left = 0
-  for junction, width in widths {
-    if @held(load, junction) > 0 { loads_left += 1 }
-    if width == 0 { continue }
+  Search { order, distances } = @search(load)
+  var widths = List.filled(@balances.size, u32(0)), candidates = Heap<Candidate>()
+  for junction in order {
+    if @held(load, junction) >= 0 { continue }
 
-    found += 1
-    candidates.push(Candidate { junction: u32(junction), width, found_at: found }, is_better)
+    widths[junction] = width_of(-@held(load, junction))
+    goal = Candidate {
+      junction: u32(junction),
+      width: widths[junction],
+      distance: u32(distances[junction]),
+    }
+
+    candidates.push(goal, is_better)
   }
 
   var places = List.filled(@balances.size, unreached), line_size = 0, ways = List<Way>()
-  while loads_left > 0 and candidates.pop(is_better) is some(best) {
+  while candidates.pop(is_better) is some(best) {
     last = best.junction
     if places[last] != unreached { continue }
 
     places[last] = line_size
     line_size += 1
-    if @held(load, last) > 0 { loads_left -= 1 }
     for at, junction in @neighbors.successors(last) {
-      if places[junction] != unreached { continue }
+      if places[junction] != unreached or distances[junction] == unreached { continue }
 
       link = @neighbors.out_edges(last)[at]
-      room = @room_toward(if load is :lack { junction } else { last }, link)
-      if room == 0 { continue }
+      width = width_of(@room_toward(if load is :lack { junction } else { last }, link))
+      if width > 0 { ways.push(Way { junction, neighbor: last, link }) }
+      if width <= widths[junction] { continue }
 
-      // Unlimited links can add up to more than this, but no load is as large.
-      widths[junction] = widths[junction].checked_add(room) else i128.max_value()
-      found += 1
-      candidates.push(Candidate { junction, width: widths[junction], found_at: found }, is_better)
-      ways.push(Way { junction, neighbor: last, link })
+      widths[junction] = width
+      candidates.push(Candidate { junction, width, distance: u32(distances[junction]) }, is_better)
     }
   }
 

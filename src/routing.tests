@@ -106,3 +106,11 @@ test "a sweep along the widest ways copes with many unlimited links in the most 
   router.take_widest_ways(each(Load.all))
   expect router.balances == [0, 0]
 }
+
+test width_of {
+  0                   => 0
+  7                   => 3
+  (i128(1) << 64) - 1 => 64
+  i128(1) << 64       => 65
+  i128.max_value()    => 127
+}
