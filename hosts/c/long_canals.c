@@ -324,6 +324,28 @@ static void test_a_canal_that_feeds_another_at_each_junction(Listing listing) {
   watershares_drop_Plan(&plan);
 }
 
+static void test_polders_between_two_dry_canals(Listing listing) {
+  int64_t length = JUNCTIONS / 3, north = 0, south = length + 1;
+  for (int at = 0; at <= 2 * length; at++) {
+    bool is_head = at == north || at == south;
+    add_request(add_junction(is_head ? 10 : 0), is_head ? 10 : 0, 1);
+    if (!is_head) add_link(at - 1, at, 100);
+  }
+
+  for (int at = 0; at < length; at++) {
+    int64_t polder = add_junction(2);
+    add_link(north + length, polder, 9);
+    add_link(south + at, polder, 9);
+    add_request(polder, 5, 2);
+  }
+
+  list_links(listing);
+  watershares_Plan plan = plan_within(3, "polders between a dry canal and the end of another");
+  CHECK((int)plan.bottlenecks.size == length);
+  for (int at = 0; at < length; at++) CHECK(plan.bottlenecks.data[at].inflows.size == 3);
+  watershares_drop_Plan(&plan);
+}
+
 int main(void) {
   test_a_rank_for_each_well();
   test_a_dry_canal_with_side_ditches();
@@ -343,5 +365,6 @@ int main(void) {
     test_a_widening_canal_with_bypasses(listing);
     test_ordered_sources_with_far_reaching_links(listing);
     test_a_canal_that_feeds_another_at_each_junction(listing);
+    test_polders_between_two_dry_canals(listing);
   }
 }
