@@ -466,6 +466,10 @@ test "the order of the links makes no difference to the routes either" (seed: u6
     (before, after) = (allocate(case.network, case.requests), allocate(shuffled, case.requests))
     expect after.deliveries == before.deliveries and after.intakes == before.intakes
     expect loads_on(shuffled.links, after.flows) == loads_on(case.network.links, before.flows)
+
+    // The zones that bottlenecks are found and checked in are numbered from these.
+    expect shuffled.open_ways(after.flows).to_lists()
+      == case.network.open_ways(before.flows).to_lists()
   }
 }
 
