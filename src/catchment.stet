@@ -41,12 +41,13 @@ fn Catchment.add_holds(edit self, take pending: List<Int>, step: Int, edit chang
 
 // Returns each zone's place in an order that keeps the moves short. A zone is put near its main
 // feeder, which is the one at the end of the longest way down, and likely has the most in common.
+// Zones with the same main feeder go by how far down their other feeders are.
 pub fn Catchment.tour(self) -> List<Int> {
   count = @feeders.node_count
   var depths = List.filled(count, 0), followers = List.filled(count, List<Int>())
   var pending = List<Int>()
   for zone in reverse 0..count {
-    if @feeders.successors(zone).max_by(feeder => depths[feeder]) is some(main_feeder) {
+    if @feeders.successors(zone).min_by(feeder => (-depths[feeder], feeder)) is some(main_feeder) {
       depths[zone] = depths[main_feeder] + 1
       followers[main_feeder].push(zone)
     } else {
@@ -58,6 +59,7 @@ pub fn Catchment.tour(self) -> List<Int> {
   while pending.pop() is some(zone) {
     places[zone] = next
     next += 1
+    followers[zone].sort_by(follower => @feeders.successors(follower).sum(feeder => depths[feeder]))
     pending.extend(followers[zone])
   }
 

@@ -116,7 +116,8 @@ pub fn Network.runs_a_pump(self, flows: [Int]) -> Bool {
 }
 
 // Returns a graph with an edge from each junction to each neighbor that it could send more water,
-// whether by a link with room to spare, or by taking less from that neighbor.
+// whether by a link with room to spare, or by taking less from that neighbor. The edges are sorted,
+// so that no search of it depends on how the links are listed.
 pub fn Network.open_ways(self, flows: [Int]) -> graph.Graph {
   var ways = List<(Int, Int)>()
   for at, link in @links {
@@ -124,7 +125,8 @@ pub fn Network.open_ways(self, flows: [Int]) -> graph.Graph {
     if flows[at] > -link.back_capacity() { ways.push((link.to, link.from)) }
   }
 
-  graph.Graph.from_edges(@junctions.size, ways) else panic("over 2^30 junctions or ways")
+  open = graph.Graph.from_edges(@junctions.size, ways) else panic("over 2^30 junctions or ways")
+  open.with_sorted_edges((a, b) => a < b)
 }
 
 pub spec fn is_valid_input(network: Network, requests: [Request]) -> Bool {
