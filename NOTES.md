@@ -67,5 +67,7 @@
 - Parallel links, a link from a junction to itself, and a request for 0 are all accepted.
 - Of several problems in the input, the first is reported: junctions, then links, then requests. At
   one junction, a negative inflow comes before a negative reserve.
+- A bottleneck's lists are always whole. Where they're long, a call's resident memory peaks at no
+  more than 1.3 times their size.
 - Networks have up to 10,000 junctions, 500 pumped links and a handful of reserve ranks, and every
   source may have its own order. Larger ones are accepted.

@@ -58,25 +58,46 @@ The header, dist/c/watershares.h, explains every field.
   `reserves`, the sources that hold water back from it. It can't get more unless one of them is
   raised or opened, or its own rank or a higher one gives some up. Raising one isn't always enough,
   since another limit may lie behind it, or a needier request may take the water.
+- Shares are rounded to whole units. Within a rank, odd units go first to the requests whose exact
+  share is the smaller fraction of what they asked for, then to the largest remainder, and then to
+  the earlier request. A unit that the canals can't carry goes to the next in line. NOTES.md says
+  how to work that out by hand.
 - The library keeps no state, so threads can call it at once.
 
+### Time
 On one core, networks of ten shapes with as many requests as junctions took up to 0.1 s at 10,000
-junctions, 4 s at 100,000, and 85 s and 760 MB at a million (hosts/c/large.c). With an order and a
-reserve at every source they took about as long, and up to 1 GB. Of 22,000 drawn networks of 10,000
-junctions with orders and reserves, the slowest took 4 s.
+junctions, 5 s at 100,000, and 50 s and 900 MB at a million (hosts/c/large.c). With an order and a
+reserve at every source they took about as long, and up to 1.2 GB. Of 6,000 drawn canals, grids and
+trees of 10,000 junctions, many with orders and far-reaching links, all but 24 took under 1 s, and
+the slowest took 3.5 s.
 
-Marking 500 links added under 0.1 s to the ten shapes at 10,000 junctions. It costs most where water
-can arrive by way of any number of pumps, from none to 500, since each number takes a round of
-routing. Of 6,000 drawn networks of that size, most of them built that way, the slowest took 6 s.
+List the links in any order. The library sorts them, so its search takes the same steps and finds
+the same plan. These times are for any listing (hosts/c/long_canals.c):
 
-These shapes are known to grow faster:
+| Network | 10,000 junctions | 100,000 |
+|-|-|-|
+| A river with a well at every second junction | 0.02 s | 0.2 s |
+| A widening canal with wells, and a rank for each junction | 0.2 s | 2.5 s |
+| The same with narrow bypasses | 0.2 s | 5 s |
+| A widening canal with an order for each source, and narrow links that reach far | 0.4 s | 13 s |
+
+Marking 500 links costs most where water can arrive by way of any number of pumps, from none to 500,
+since each number takes a round of routing. Of 2,000 drawn networks of 10,000 junctions with up to
+500 pumps, the slowest took 6 s.
+
+These shapes are known to grow faster. In each, most of the time goes to finding and checking the
+bottlenecks. Shuffled links can make that up to four times slower, as it reads them out of order.
 
 | Network | Junctions | Took |
 |-|-|-|
 | Sources in a row, where each bottleneck lists all those upstream | 10,000 | 0.7 s |
-| Two long canals side by side, where one feeds the other a little at each junction | 30,000 | 28 s |
-| Polders that each have a well, and draw from far-apart points on two dry canals | 100,000 | 17 s |
-| A dry grid of one-way links, with a few closed | 1,000,000 | 4 minutes |
+| Other networks with long bottlenecks | 20,000 | 2 to 6 s for each GB of their lists |
+| Polders that each have a well, and draw from far-apart points on two dry canals | 100,000 | 33 s |
+| A dry grid of one-way links, with a few closed | 100,000 | 15 s |
+
+The same grid takes over 6 minutes at a million junctions. Routing has no proved limit either. The
+slowest that's known at 10,000 junctions is 2 s, for a grid with a rank for each junction and narrow
+links that reach far.
 
 ### Memory
 Bottlenecks can take far more memory than the network does. To reckon their size, count 8 bytes for
@@ -147,11 +168,14 @@ if (status != watershares_RETURNED) {
 
 **Only tested:**
 - That every valid input gets a plan.
-- How long that takes. On 1,000 drawn canals, the work has to grow about as their size does
-  (test/growth.sh), and 300 with orders and reserves and 300 with pumps have a limit on it
-  (test/work.sh). Four networks of 100,000 junctions, two of 10,000 sources that each have an order
-  and a reserve, and two of 10,000 junctions with some 500 pumps have a time limit
-  (hosts/c/long_canals.c).
+- How long that takes, and how much memory. On 1,000 drawn canals, the work has to grow about as
+  their size does (test/growth.sh), and 300 with orders and reserves and 300 with pumps have a limit
+  on it (test/work.sh). Another 1,800, with wells, far-reaching links or side links, and in any
+  order, have limits on both work and memory (test/cost.sh). Networks of up to 100,000 junctions
+  have a time limit, many of them in three listings (hosts/c/long_canals.c), and two rows of wells
+  have a limit on their resident memory (hosts/c/wells.c).
+- That listing the links in another order changes no delivery, intake or flow, except between links
+  that are exactly alike. This is tried on up to 60 junctions.
 - That each delivery is its exact share rounded down or up, and who gets the odd units. The checks
   would let a large request gain or lose up to a unit for each of its small peers. This is compared
   with a slow model on networks of up to 6 junctions, and tried with amounts of any size where no

@@ -4,10 +4,6 @@ set -eu
 # Checks that the work of a plan grows about as its input and its bottlenecks do. Each drawn canal
 # is planned at two lengths, and the work for each item may be at most 2.5 times as much in the one
 # that's 16 times as long. stet counts the work exactly, so this is the same on every machine.
-#
-# Routing is still too slow on about one canal in 700, though on none of these. The first seeds are
-# 1218 and 2251, and 4582 is the 28 s case in README.md. If a change to the drawing brings one in,
-# the cost of `sharing.divide` alone will show it.
 canals=1000
 
 for seed in $(seq 0 $((canals - 1))); do

@@ -5,8 +5,7 @@ set -eu
 # reserves, and half with pumps. stet counts the work exactly, and this much of it takes about 3 s.
 #
 # Unlike growth.sh, this doesn't compare two lengths of a canal. Drawn reserves can give those quite
-# different bottlenecks, and the uneven water that they leave open sometimes makes one of the shapes
-# that routing is slow on (seed 78), just as the same inflows would without reserves.
+# different bottlenecks.
 canals=600
 most_work=10000000000
 
