@@ -41,13 +41,17 @@ fn Catchment.add_holds(edit self, take pending: List<Int>, step: Int, edit chang
 
 // Returns each zone's place in an order that keeps the moves short. A zone is put near its main
 // feeder, which is the one at the end of the longest way down, and likely has the most in common.
-// Zones with the same main feeder go by how far down their other feeders are.
+// Ties go by breadth, which adds up how far down a zone's feeders are, as does the order of zones
+// with the same main feeder.
 pub fn Catchment.tour(self) -> List<Int> {
   count = @feeders.node_count
-  var depths = List.filled(count, 0), followers = List.filled(count, List<Int>())
-  var pending = List<Int>()
+  var depths = List.filled(count, 0), breadths = List.filled(count, 0)
+  var followers = List.filled(count, List<Int>()), pending = List<Int>()
   for zone in reverse 0..count {
-    if @feeders.successors(zone).min_by(feeder => (-depths[feeder], feeder)) is some(main_feeder) {
+    var feeders = @feeders.successors(zone).sorted()
+    feeders.dedup()
+    breadths[zone] = feeders.sum(feeder => depths[feeder] + 1)
+    if feeders.max_by(feeder => (depths[feeder], breadths[feeder])) is some(main_feeder) {
       depths[zone] = depths[main_feeder] + 1
       followers[main_feeder].push(zone)
     } else {
@@ -59,7 +63,7 @@ pub fn Catchment.tour(self) -> List<Int> {
   while pending.pop() is some(zone) {
     places[zone] = next
     next += 1
-    followers[zone].sort_by(follower => @feeders.successors(follower).sum(feeder => depths[feeder]))
+    followers[zone].sort_by(follower => breadths[follower])
     pending.extend(followers[zone])
   }
 

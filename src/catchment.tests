@@ -31,6 +31,14 @@ test "a tour follows one canal to its end before it starts another, however they
   expect Catchment(feeders).tour() == [2, 5, 1, 4, 0, 3]
 }
 
+// Returns how many zones join or leave the catchment, as it visits these goals along its tour.
+fn moves_on_tour(feeders: [List<Int>], goals: [Int]) -> Int {
+  var catchment = Catchment(graph.Graph.of_lists(feeders)), moves = 0
+  places = catchment.tour()
+  for goal in goals.sorted_by(zone => places[zone]) { moves += catchment.move_to([goal]).size }
+  moves
+}
+
 // Returns polders that each draw from two canals, at one point of each or at points along it. The
 // polders are numbered in any order, and each zone's feeders are listed in any order.
 fn polders_between_canals(edit rng: random.Rng, length: Int) -> List<List<Int>> {
@@ -51,14 +59,9 @@ fn polders_between_canals(edit rng: random.Rng, length: Int) -> List<List<Int>> 
 test "a tour of polders passes each zone only a few times, in whatever order they come" (
   seed: u64,
 ) {
-  var rng = random.new(seed), moves = 0
-  var catchment = Catchment(graph.Graph.of_lists(polders_between_canals(edit rng, 200)))
-  places = catchment.tour()
-  for polder in positions(200).sorted_by(zone => places[zone]) {
-    moves += catchment.move_to([polder]).size
-  }
-
-  expect moves <= 5 * places.size
+  var rng = random.new(seed)
+  feeders = polders_between_canals(edit rng, 200)
+  expect moves_on_tour(feeders, positions(200)) <= 5 * feeders.size
 }
 
 test "a tour doesn't depend on how the feeders are listed" (seed: u64) {
@@ -67,4 +70,16 @@ test "a tour doesn't depend on how the feeders are listed" (seed: u64) {
   var lists = feeders.to_lists()
   for edit listed in lists { rng.shuffle(edit listed) }
   expect Catchment(graph.Graph.of_lists(lists)).tour() == Catchment(feeders).tour()
+}
+
+test "a canal that's fed all along by another is followed to its end, however they're numbered" {
+  (length, is_fed_first, parallel_links) = (200, each(false, true), each(1, 3))
+  var feeders = List.filled(2 * length, List<Int>())
+  for at in 0..length - 1 {
+    (fed, feeder) = if is_fed_first { (2 * at, 2 * at + 1) } else { (2 * at + 1, 2 * at) }
+    feeders[fed] = [fed + 2, feeder + 2]
+    feeders[feeder] = List.filled(parallel_links, feeder + 2)
+  }
+
+  expect moves_on_tour(feeders, positions(2 * length)) <= 5 * feeders.size
 }
