@@ -735,3 +735,62 @@ test "marking links changes no delivery, and nothing that's drawn at any step" (
     expect model.step_totals(marked, after) == model.step_totals(case.network, before)
   }
 }
+
+test "a loop carries nothing, a request for 0 isn't short, and parallel links are both named" {
+  links = [pumped(one_way(0, 0, 5)), one_way(0, 1, 4), one_way(0, 1, 3)]
+  plan = allocate(network_of([10, 0], links), [ask(1, 0, 1), ask(1, 20, 2)])
+  expect plan.deliveries == [0, 7] and plan.flows == [0, 4, 3]
+  expect plan.shortfalls == [Shortfall { request: 1, missing: 13, bottleneck: 0 }]
+  expect plan.bottlenecks == [Bottleneck { cause: :full_links, links: [1, 2], inflows: [] }]
+}
+
+test "of two links that differ only in a pump, the free one is filled, whichever is listed first" {
+  canal = one_way(0, 1, 50)
+  (links, flows) = each(([pumped(canal), canal], [20, 50]), ([canal, pumped(canal)], [50, 20]))
+  plan = allocate(network_of([100, 0], links), [ask(1, 70, 0)])
+  expect plan.deliveries == [70] and plan.flows == flows
+}
+
+test "a closed link is named even with no source behind it, and an open one isn't" {
+  (capacity, limit) = each(
+    (0, Bottleneck { cause: :full_links, links: [0], inflows: [] }),
+    (1, Bottleneck { cause: :no_source, links: [], inflows: [] }),
+  )
+  plan = allocate(network_of([0, 0], [one_way(0, 1, capacity)]), [ask(1, 5, 0)])
+  expect plan.deliveries == [0] and plan.bottlenecks == [limit]
+}
+
+test "a reserve whose rank is left at 0 is closed to rank 1, and open to rank 0" {
+  lake = Network { junctions: [Junction { inflow: 100, reserve: 100 }], links: [] }
+  closed = allocate(lake, [ask(0, 30, 1)])
+  expect closed.deliveries == [0] and closed.bottlenecks == [held_back([], [0])]
+
+  open = allocate(lake, [ask(0, 30, 0)])
+  expect open.deliveries == [30] and open.reserve_intakes == [30]
+}
+
+test "one more unit of inflow can cost a request a unit" {
+  (inflow, deliveries) = each((10, [4, 4, 2]), (11, [5, 5, 1]))
+  requests = [ask(0, 6, 0), ask(0, 6, 0), ask(0, 2, 0)]
+  expect allocate(network_of([inflow], []), requests).deliveries == deliveries
+}
+
+test "a full pump limits a dike, and the reserve that's left behind it is still closed to a farm" {
+  network = with_reserve(network_of([0, 50], [pumped(two_way(0, 1, 25))]), 1, 40, 1)
+  plan = allocate(network, [ask(0, 30, 1), ask(1, 20, 2)])
+  expect plan.deliveries == [25, 0] and plan.flows == [-25]
+  expect plan.intakes == [0, 25] and plan.reserve_intakes == [0, 15]
+  expect plan.shortfalls.map(shortfall => plan.bottlenecks[shortfall.bottleneck])
+    == [Bottleneck { cause: :full_links, links: [0], inflows: [] }, held_back([], [1])]
+}
+
+// Returns the words that the input is refused with, if it is.
+fn refusal(network: Network, requests: [Request]) -> Text? {
+  _ = allocate(network, requests) catch problem { return describe(problem) }
+  none
+}
+
+test "in one link or request, a negative amount is reported before a junction that doesn't exist" {
+  expect refusal(network_of([0], [one_way(0, 9, -1)]), []) == "link 0 has a negative capacity"
+  expect refusal(network_of([0], []), [ask(9, -1, 0)]) == "request 0 is for a negative amount"
+}
