@@ -1,7 +1,7 @@
 import random
+import ./generators { random_case }
 import ./helpers {
-  ask, is_in, leads_into, most_water_in, network_of, one_way, positions, random_case, two_way,
-  used_in,
+  ask, is_in, leads_into, most_water_in, network_of, one_way, positions, two_way, used_in,
 }
 import ./sharing
 import /watershares

@@ -1,5 +1,6 @@
 import random
-import ./helpers { one_way, positions, random_links, two_way }
+import ./generators { random_links }
+import ./helpers { one_way, positions, two_way }
 
 fn without_circles(junction_count: Size, links: [Link], take flows: List<Int>) -> List<Int> {
   remove(junction_count, links, edit flows)

@@ -1,5 +1,4 @@
-// Short ways to write networks and requests in tests.
-import random
+// Short ways to write networks and requests in tests, and plain checks that several tests share.
 import ./network { Junction, Link, Network, Request }
 
 pub const unlimited = Int.max_value()
@@ -31,26 +30,6 @@ pub fn ask(junction: Int, amount: Int, rank: Int = 1) -> Request {
   Request { junction, amount, rank }
 }
 
-// Returns up to `most` links of any kind, including closed, parallel and looping ones.
-pub fn random_links(
-  edit rng: random.Rng,
-  junction_count: Int,
-  most: Int,
-  widest: Int,
-) -> List<Link> {
-  var links = List<Link>()
-  for _ in 0..rng.between(0, most) {
-    from = rng.below(junction_count)
-    to = rng.below(junction_count)
-    capacity = rng.between(0, widest)
-    links.push(
-      if rng.chance(0.4) { two_way(from, to, capacity) } else { one_way(from, to, capacity) }
-    )
-  }
-
-  links
-}
-
 // The slow checks try every set of junctions, which has a bit for each.
 pub fn is_in(set: Int, junction: Int) -> Bool { ((set >> junction) & 1) == 1 }
 
@@ -64,62 +43,6 @@ pub fn capacity_into(links: [Link], set: Int) -> Int {
 }
 
 pub data Case { network: Network, requests: List<Request> }
-
-// Returns a small network, with few enough ranks and amounts that ties are common.
-pub fn random_case(edit rng: random.Rng) -> Case {
-  count = rng.between(1, 6)
-  most = rng.between(2, 30)
-  ranks = rng.between(1, 4)
-
-  var inflows = List<Int>(), requests = List<Request>()
-  for _ in 0..count {
-    inflows.push(if rng.chance(0.5) { rng.between(0, 2 * most) } else { 0 })
-  }
-
-  for _ in 0..rng.between(0, 9) {
-    requests.push(ask(rng.below(count), rng.between(0, most), rng.below(ranks)))
-  }
-
-  var network = network_of(inflows, random_links(edit rng, count, 12, most))
-  for edit junction in network.junctions { junction.is_source = rng.chance(0.2) }
-  Case { network, requests }
-}
-
-// Gives the junctions orders that often tie, or that seldom do, or that run along their numbers.
-pub fn add_orders(edit rng: random.Rng, edit network: Network) {
-  (slope, spread) = (rng.between(-1, 1), 1 << rng.between(0, 4))
-  for at, edit junction in network.junctions { junction.order = slope * at + rng.below(spread) - 1 }
-}
-
-// Gives some junctions a reserve, which covers part of the inflow or all of it. Its rank is that of
-// some request, or just above.
-pub fn add_reserves(edit rng: random.Rng, edit case: Case) {
-  ranks =
-    List.filled_by(rng.between(1, 4), _ => (rng.choice(case.requests)?.rank else 0) - rng.below(2))
-  for edit junction in case.network.junctions {
-    if rng.chance(0.3) { continue }
-
-    part = rng.between(0, min(junction.inflow, 1 << rng.between(1, 62)))
-    choices = [unlimited, part, junction.inflow - part]
-    junction.reserve = choices[rng.below(choices.size)]
-    junction.reserve_rank = ranks[rng.below(ranks.size)]
-  }
-}
-
-// Returns the case with drawn orders, reserves or both.
-pub fn with_savings(edit rng: random.Rng, take case: Case) -> Case {
-  kind = rng.below(4)
-  if kind != 0 { add_orders(edit rng, edit case.network) }
-  if kind != 1 { add_reserves(edit rng, edit case) }
-  case
-}
-
-// Returns the case with a few, many or most of its links marked as pumped.
-pub fn with_pumps(edit rng: random.Rng, take case: Case) -> Case {
-  tenths = rng.between(1, 9)
-  for edit link in case.network.links { link.is_pumped = rng.below(10) < tenths }
-  case
-}
 
 pub fn positions(count: Size) -> List<Int> { List.filled_by(count, at => at) }
 

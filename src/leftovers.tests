@@ -1,5 +1,6 @@
 import random
-import ./helpers { one_way, random_links, two_way }
+import ./generators { random_links }
+import ./helpers { one_way, two_way }
 
 test "water that nobody needs goes back to where it was spare" {
   var flows: List<Int> = [9, -7]

@@ -1,5 +1,6 @@
 import random
-import ./helpers { capacity_into, is_in, one_way, random_links, two_way, unlimited }
+import ./generators { random_links }
+import ./helpers { capacity_into, is_in, one_way, two_way, unlimited }
 import ./leftovers
 
 test "only the water that's lacking is moved" {

@@ -1,5 +1,6 @@
 import random
-import ./helpers { Case, ask, network_of, one_way, random_case, two_way, unlimited }
+import ./generators { random_case }
+import ./helpers { Case, ask, network_of, one_way, two_way, unlimited }
 import ./model
 
 // Returns the deliveries when every request is at one junction.
