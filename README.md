@@ -169,9 +169,9 @@ if (status != watershares_RETURNED) {
 **Only tested:**
 - That every valid input gets a plan.
 - How long that takes, and how much memory. On 1,000 drawn canals, the work has to grow about as
-  their size does (test/growth.sh), and 300 with orders and reserves and 300 with pumps have a limit
-  on it (test/work.sh). Another 1,800, with wells, far-reaching links or side links, and in any
-  order, have limits on both work and memory (test/cost.sh). Networks of up to 100,000 junctions
+  their size does (test/growth_of_work.sh), and 300 with orders and reserves and 300 with pumps have a limit
+  on it (test/total_work.sh). Another 1,800, with wells, far-reaching links or side links, and in any
+  order, have limits on both work and memory (test/work_and_memory_per_item.sh). Networks of up to 100,000 junctions
   have a time limit, many of them in three listings (hosts/c/long_canals.c), and two rows of wells
   have a limit on their resident memory (hosts/c/wells.c).
 - That listing the links in another order changes no delivery, intake or flow, except between links

@@ -2,8 +2,8 @@ import graph
 import random
 import ./src/bottlenecks { Bottleneck, Shortfall }
 import ./src/generators {
-  Trend, add_orders, add_reserves, canal_with_wells, case_of_each_kind, crowded_mesh, in_any_order,
-  larger_case, long_canal, one_of, random_case, tiny_case, with_pumps, with_savings,
+  add_orders, case_of_each_kind, crowded_mesh, in_any_order, larger_case, random_case, tiny_case,
+  with_pumps, with_savings,
 }
 import ./src/helpers {
   Case, ask, network_of, one_way, positions, pumped, two_way, unlimited, with_orders, with_reserve,
@@ -88,106 +88,6 @@ test "the plan's deliveries are those of the plain model" (seed: u64) {
   var rng = random.new(seed)
   case = random_case(edit rng)
   expect allocate(case.network, case.requests).deliveries == model.deliveries(case)
-}
-
-// Plans a long canal, and returns how many items the input and the plan's bottlenecks have.
-// test/growth.sh measures this.
-fn items_planned(seed: u64, stretches: Int) -> Int {
-  var rng = random.new(seed)
-  (given, listed) = sizes_planned(long_canal(edit rng, stretches))
-  given + listed
-}
-
-// Plans a canal of up to 10,000 junctions with orders or reserves, and returns how many requests
-// fall short. test/work.sh measures this.
-fn plan_with_savings(seed: u64) -> Int {
-  var rng = random.new(seed)
-  plain = long_canal(edit rng, 3332)
-  Case { network, requests } = with_savings(edit rng, plain)
-  allocate(network, requests).shortfalls.size
-}
-
-// Plans a canal of up to 10,000 junctions with up to 500 pumps, and returns how many of them run.
-// test/work.sh measures this.
-fn plan_with_pumps(seed: u64) -> Int {
-  var rng = random.new(seed)
-  plain = long_canal(edit rng, 3332)
-  var case = if rng.chance(0.3) { with_savings(edit rng, plain) } else { plain }
-  edit links = case.network.links
-
-  // The pumps are some of the canal's own links, or new ones from its head, or a row beside it.
-  (kind, spacing) = (rng.below(3), (case.network.junctions.size - 1) / 500)
-  capacity = one_of(edit rng, [10, 1000, unlimited])
-  for at in 0..500 {
-    if kind == 0 {
-      links[rng.below(links.size)].is_pumped = true
-    } else {
-      from = if kind == 1 { 0 } else { at * spacing }
-      links.push(pumped(one_way(from, (at + 1) * spacing, capacity)))
-    }
-  }
-
-  flows = allocate(case.network, case.requests).flows
-  positions(flows.size).count(at => case.network.links[at].is_pumped and flows[at] != 0)
-}
-
-// Plans a case, and returns how many items its input has, and how many its bottlenecks list.
-fn sizes_planned(case: Case) -> (Int, Int) {
-  Case { network, requests } = case
-  limits = allocate(network, requests).bottlenecks
-  listed = limits.sum(limit => limit.links.size + limit.inflows.size + limit.reserves.size)
-  (network.junctions.size + network.links.size + requests.size, listed)
-}
-
-// test/cost.sh measures this.
-fn plan_with_wells(seed: u64) -> (Int, Int) {
-  var rng = random.new(seed)
-  var case = canal_with_wells(edit rng, 1600)
-  if rng.chance(0.3) { add_reserves(edit rng, edit case) }
-  sizes_planned(in_any_order(edit rng, case))
-}
-
-// Plans a canal whose sources each have their own order, and whose junctions have narrow links that
-// reach far. test/cost.sh measures this.
-fn plan_with_shortcuts(seed: u64) -> (Int, Int) {
-  var rng = random.new(seed)
-  var case = canal_with_wells(edit rng, 1600)
-  count = case.network.junctions.size
-  (slope, stride) = (one_of(edit rng, [1, -1]), one_of(edit rng, [2, 37]))
-  (has_hub, hub) = (rng.chance(0.7), one_of(edit rng, [0, count - 1]))
-  for at in 0..count {
-    case.network.junctions[at].order = slope * at
-    case.network.links.push(two_way(at, stride * at % count, 1))
-    if has_hub { case.network.links.push(one_way(hub, at, 3)) }
-  }
-
-  sizes_planned(in_any_order(edit rng, case))
-}
-
-// Plans canals side by side, each of which feeds the next at every junction. A river enters the
-// first, and one request draws from the last. test/cost.sh measures this.
-fn plan_with_side_links(seed: u64) -> (Int, Int) {
-  var rng = random.new(seed), links = List<Link>()
-  (width, length) = (rng.between(2, 3), 1600)
-  for lane in 0..width {
-    (is_two_way, trend) = (rng.chance(0.5), one_of(edit rng, Trend.all))
-    for stretch in 1..=length {
-      at = (stretch - 1) * width + lane
-      if lane > 0 {
-        links.push(one_way(at - 1, at, 10 * trend.at(stretch, length)))
-      }
-
-      if stretch == length { continue }
-
-      link = one_way(at, at + width, unlimited)
-      links.push(if is_two_way { Link { ..link, direction: :two_way } } else { link })
-    }
-  }
-
-  var network = network_of(List.filled(width * length, 0), links)
-  network.junctions[width * one_of(edit rng, [0, length / 2])].inflow = unlimited
-  outlet = width * one_of(edit rng, [length / 2, length]) - 1
-  sizes_planned(in_any_order(edit rng, Case { network, requests: [ask(outlet, 1 << 40)] }))
 }
 
 test "every shortfall is listed, with the bottleneck that a plain search finds" (seed: u64) {
