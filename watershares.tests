@@ -1,4 +1,3 @@
-import graph
 import random
 import ./src/bottlenecks { Bottleneck, Shortfall }
 import ./src/generators {
@@ -6,7 +5,8 @@ import ./src/generators {
   with_pumps, with_savings,
 }
 import ./src/helpers {
-  Case, ask, network_of, one_way, positions, pumped, two_way, unlimited, with_orders, with_reserve,
+  Case, ask, has_circle, network_of, one_way, positions, pumped, two_way, unlimited, with_orders,
+  with_reserve,
 }
 import ./src/model
 import ./src/network { Junction, Link }
@@ -109,19 +109,10 @@ test "every shortfall is listed, with the bottleneck that a plain search finds" 
   }
 }
 
-fn has_circle(network: Network, flows: [Int]) -> Bool {
-  var streams = List<(Int, Int)>()
-  for at, link in network.links {
-    if flows[at] > 0 { streams.push((link.from, link.to)) }
-    if flows[at] < 0 { streams.push((link.to, link.from)) }
-  }
-
-  graph.dependency_order(positions(network.junctions.size), streams) is :cycle(_)
-}
-
 test "no water runs in a circle" (seed: u64) {
   for case in case_of_each_kind(seed) {
-    expect not has_circle(case.network, allocate(case.network, case.requests).flows)
+    Case { network, requests } = case
+    expect not has_circle(network.junctions.size, network.links, allocate(network, requests).flows)
   }
 }
 
@@ -129,8 +120,9 @@ test "the circles that routing leaves are taken out of the plan" {
   var rng = random.new(1), with_circles = 0
   for _ in 0..40 {
     Case { network, requests } = crowded_mesh(edit rng)
-    if has_circle(network, sharing.divide(network, requests).flows) { with_circles += 1 }
-    expect not has_circle(network, allocate(network, requests).flows)
+    (count, links) = (network.junctions.size, network.links)
+    if has_circle(count, links, sharing.divide(network, requests).flows) { with_circles += 1 }
+    expect not has_circle(count, links, allocate(network, requests).flows)
   }
 
   // If routing stops leaving any here, these networks no longer try what they're meant to.

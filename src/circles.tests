@@ -1,6 +1,6 @@
 import random
 import ./generators { random_links }
-import ./helpers { one_way, positions, two_way }
+import ./helpers { gains_from, has_circle, one_way, positions, two_way }
 
 fn without_circles(junction_count: Size, links: [Link], take flows: List<Int>) -> List<Int> {
   remove(junction_count, links, edit flows)
@@ -28,17 +28,9 @@ test "no circle is left, no flow grows, and no junction gains or loses" (seed: u
   before = links.map(link => rng.between(-link.back_capacity(), link.capacity))
   after = without_circles(count, links, before)
 
-  var gains = List.filled(count, 0), streams = List<(Int, Int)>()
-  for at, link in links {
-    expect min(before[at], 0) <= after[at] <= max(before[at], 0)
-    gains[link.from] -= after[at] - before[at]
-    gains[link.to] += after[at] - before[at]
-    if after[at] > 0 { streams.push((link.from, link.to)) }
-    if after[at] < 0 { streams.push((link.to, link.from)) }
-  }
-
-  expect gains.all(gain => gain == 0)
-  expect graph.dependency_order(List.filled_by(count, at => at), streams) is :sorted(_)
+  expect not has_circle(count, links, after)
+  for at, flow in before { expect min(flow, 0) <= after[at] <= max(flow, 0) }
+  expect gains_from(count, links, after) == gains_from(count, links, before)
 }
 
 test "many circles that share one long canal are taken out in time" {

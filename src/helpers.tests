@@ -1,4 +1,5 @@
 // Short ways to write networks and requests in tests, and plain checks that several tests share.
+import graph
 import ./network { Junction, Link, Network, Request }
 
 pub const unlimited = Int.max_value()
@@ -62,4 +63,25 @@ pub fn used_in(case: Case, deliveries: [Int], set: Int) -> Int {
   }
 
   used
+}
+
+// Returns what the flows bring to each junction, less what they take from it.
+pub fn gains_from(junction_count: Size, links: [Link], flows: [Int]) -> List<Int> {
+  var gains = List.filled(junction_count, 0)
+  for at, link in links {
+    gains[link.from] -= flows[at]
+    gains[link.to] += flows[at]
+  }
+
+  gains
+}
+
+pub fn has_circle(junction_count: Size, links: [Link], flows: [Int]) -> Bool {
+  var edges = List<(Int, Int)>()
+  for at, link in links {
+    if flows[at] > 0 { edges.push((link.from, link.to)) }
+    if flows[at] < 0 { edges.push((link.to, link.from)) }
+  }
+
+  graph.dependency_order(positions(junction_count), edges) is :cycle(_)
 }

@@ -1,21 +1,11 @@
 import random
 import ./generators { random_links }
-import ./helpers { one_way, two_way }
+import ./helpers { gains_from, one_way, two_way }
 
 test "water that nobody needs goes back to where it was spare" {
   var flows: List<Int> = [9, -7]
   send_back([one_way(0, 1, 9), two_way(2, 1, 9)], [9, -1, -3], edit flows)
   expect flows == [4, -3]
-}
-
-fn gains_from(junction_count: Size, links: [Link], flows: [Int]) -> List<Int> {
-  var gains = List.filled(junction_count, 0)
-  for at, link in links {
-    gains[link.from] -= flows[at]
-    gains[link.to] += flows[at]
-  }
-
-  gains
 }
 
 test "no flow grows, every lack is still met, and nobody is left with more than they had" (
