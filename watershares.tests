@@ -158,14 +158,6 @@ test "a lower rank's requests make no difference to a higher rank" (seed: u64) {
     == allocate(network, higher).deliveries
 }
 
-test "the order of the links makes no difference to the deliveries" (seed: u64) {
-  var rng = random.new(seed)
-  Case { network, requests } = larger_case(edit rng)
-  var shuffled = copy network
-  rng.shuffle(edit shuffled.links)
-  expect allocate(shuffled, requests).deliveries == allocate(network, requests).deliveries
-}
-
 // Returns what each link carries, in a form that doesn't depend on how they're listed.
 fn loads_on(links: [Link], flows: [Int]) -> List<(Int, Int, Int, Int)> {
   positions(links.size)
@@ -174,7 +166,7 @@ fn loads_on(links: [Link], flows: [Int]) -> List<(Int, Int, Int, Int)> {
 }
 
 // A search that takes the same steps in any listing can't be slow in just some of them.
-test "the order of the links makes no difference to the routes either" (seed: u64) {
+test "how the links are listed makes no difference to the deliveries or the routes" (seed: u64) {
   var rng = random.new(seed)
   for case in case_of_each_kind(seed) {
     var shuffled = copy case.network
