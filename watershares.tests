@@ -1,3 +1,5 @@
+// Tests whole plans, a topic at a time. The drawn networks come from src/generators.tests, and the
+// slow model is src/model.tests.
 import random
 import ./src/bottlenecks { Bottleneck, Shortfall }
 import ./src/generators {
@@ -11,22 +13,7 @@ import ./src/helpers {
 import ./src/model
 import ./src/network { Junction, Link }
 
-test "only the water that's delivered is drawn" {
-  plan = allocate(network_of([100, 0, 5], [one_way(0, 1, 20), two_way(1, 2, 50)]), [
-    ask(1, 30),
-    ask(0, 7),
-  ])
-  expect plan.deliveries == [25, 7] and plan.flows == [20, -5] and plan.intakes == [27, 0, 5]
-}
-
-test "water that's gathered from many wells, and then isn't needed, stays undrawn" {
-  links = List.filled_by(999, at => one_way(at, at + 1, unlimited))
-  network = network_of(List.filled_by(1000, at => if at % 2 == 0 { 10 } else { 0 }), links)
-  var rng = random.new(each(0..9))
-  case = in_any_order(edit rng, Case { network, requests: [ask(999, 4500)] })
-  plan = allocate(case.network, case.requests)
-  expect plan.deliveries == [4500] and plan.intakes.sum() == 4500
-}
+// ---- Refusals ----
 
 test "invalid input is refused" {
   expect allocate(network_of([1], []), [ask(1, 1)]) fails :request_from_nowhere(0)
@@ -66,67 +53,29 @@ test "a negative reserve is refused in its junction's turn, after a negative inf
   expect allocate(dry, [ask(9, 1)]) fails :negative_reserve(1)
 }
 
-test "a shortfall of one unit is listed, with its bottleneck" {
-  plan = allocate(network_of([9, 0], [one_way(0, 1, 4)]), [ask(0, 2), ask(1, 5)])
-  expect plan.shortfalls == [Shortfall { request: 1, missing: 1, bottleneck: 0 }]
-  expect plan.bottlenecks == [Bottleneck { cause: :full_links, links: [0], inflows: [] }]
+// Returns the words that the input is refused with, if it is.
+fn refusal(network: Network, requests: [Request]) -> Text? {
+  _ = allocate(network, requests) catch problem { return describe(problem) }
+  none
 }
 
-test "a dry junction names every source upstream, when some of its links lead from the same one" {
-  // Junction 4 can be fed by way of 1, 2 and 3, and any one of those has a source of its own.
-  odd = each(1..=3)
-  var links = [1, 2, 3].map(from => one_way(from, 4, 9))
-  for to in 1..=3 {
-    links.push(one_way(if to == odd { 5 } else { 0 }, to, 9))
-  }
+test "in one link or request, a negative amount is reported before a junction that doesn't exist" {
+  expect refusal(network_of([0], [one_way(0, 9, -1)]), []) == "link 0 has a negative capacity"
+  expect refusal(network_of([0], []), [ask(9, -1, 0)]) == "request 0 is for a negative amount"
+}
 
-  plan = allocate(network_of([3, 0, 0, 0, 0, 3], links), [ask(0, 3), ask(5, 3), ask(4, 1, 2)])
-  expect plan.bottlenecks == [Bottleneck { cause: :low_inflow, links: [], inflows: [0, 5] }]
+// ---- Shares ----
+
+test "one more unit of inflow can cost a request a unit" {
+  (inflow, deliveries) = each((10, [4, 4, 2]), (11, [5, 5, 1]))
+  requests = [ask(0, 6, 0), ask(0, 6, 0), ask(0, 2, 0)]
+  expect allocate(network_of([inflow], []), requests).deliveries == deliveries
 }
 
 test "the plan's deliveries are those of the plain model" (seed: u64) {
   var rng = random.new(seed)
   case = random_case(edit rng)
   expect allocate(case.network, case.requests).deliveries == model.deliveries(case)
-}
-
-test "every shortfall is listed, with the bottleneck that a plain search finds" (seed: u64) {
-  for case in case_of_each_kind(seed) {
-    plan = allocate(case.network, case.requests)
-    var shortfalls = List<Shortfall>(), limits = List<Bottleneck>()
-    for at, request in case.requests {
-      missing = request.amount - plan.deliveries[at]
-      if missing == 0 { continue }
-
-      limit = model.bottleneck(case.network, plan, request.junction)
-      bottleneck = limits.find(limit) else limits.size
-      limits.push_unique(limit)
-      shortfalls.push(Shortfall { request: at, missing, bottleneck })
-    }
-
-    expect plan.shortfalls == shortfalls
-    expect plan.bottlenecks == limits
-  }
-}
-
-test "no water runs in a circle" (seed: u64) {
-  for case in case_of_each_kind(seed) {
-    Case { network, requests } = case
-    expect not has_circle(network.junctions.size, network.links, allocate(network, requests).flows)
-  }
-}
-
-test "the circles that routing leaves are taken out of the plan" {
-  var rng = random.new(1), with_circles = 0
-  for _ in 0..40 {
-    Case { network, requests } = crowded_mesh(edit rng)
-    (count, links) = (network.junctions.size, network.links)
-    if has_circle(count, links, sharing.divide(network, requests).flows) { with_circles += 1 }
-    expect not has_circle(count, links, allocate(network, requests).flows)
-  }
-
-  // If routing stops leaving any here, these networks no longer try what they're meant to.
-  expect with_circles > 0
 }
 
 // This also shows that the plans pass allocate's own checks, since it panics if one doesn't.
@@ -158,6 +107,66 @@ test "a lower rank's requests make no difference to a higher rank" (seed: u64) {
     == allocate(network, higher).deliveries
 }
 
+// The model's amounts are small, so this tries the rounding on large ones.
+test "where no canal limits them, shares of any size go by the largest remainder" (seed: u64) {
+  var rng = random.new(seed)
+  count = rng.between(2, 40)
+  most = min(1 << rng.between(1, 62), unlimited / count)
+  requests = List.filled_by(count, at => ask(at, rng.between(1, most)))
+  wanted = requests.sum(request => request.amount)
+  inflow = rng.between(0, wanted)
+
+  var links = List<Link>(), inflows = List.filled(count, 0)
+  for to in 1..count { links.push(two_way(rng.below(to), to, unlimited)) }
+  inflows[rng.below(count)] = inflow
+
+  exact = requests.map(request => i128(request.amount) * inflow)
+  var expected = exact.map(share => Int(share / wanted))
+  queue = positions(count).sorted_by(at => -Int(exact[at] % wanted))
+  for at in queue[..inflow - expected.sum()] { expected[at] += 1 }
+
+  expect allocate(network_of(inflows, links), requests).deliveries == expected
+}
+
+// ---- Flows ----
+
+test "only the water that's delivered is drawn" {
+  plan = allocate(network_of([100, 0, 5], [one_way(0, 1, 20), two_way(1, 2, 50)]), [
+    ask(1, 30),
+    ask(0, 7),
+  ])
+  expect plan.deliveries == [25, 7] and plan.flows == [20, -5] and plan.intakes == [27, 0, 5]
+}
+
+test "water that's gathered from many wells, and then isn't needed, stays undrawn" {
+  links = List.filled_by(999, at => one_way(at, at + 1, unlimited))
+  network = network_of(List.filled_by(1000, at => if at % 2 == 0 { 10 } else { 0 }), links)
+  var rng = random.new(each(0..9))
+  case = in_any_order(edit rng, Case { network, requests: [ask(999, 4500)] })
+  plan = allocate(case.network, case.requests)
+  expect plan.deliveries == [4500] and plan.intakes.sum() == 4500
+}
+
+test "no water runs in a circle" (seed: u64) {
+  for case in case_of_each_kind(seed) {
+    Case { network, requests } = case
+    expect not has_circle(network.junctions.size, network.links, allocate(network, requests).flows)
+  }
+}
+
+test "the circles that routing leaves are taken out of the plan" {
+  var rng = random.new(1), with_circles = 0
+  for _ in 0..40 {
+    Case { network, requests } = crowded_mesh(edit rng)
+    (count, links) = (network.junctions.size, network.links)
+    if has_circle(count, links, sharing.divide(network, requests).flows) { with_circles += 1 }
+    expect not has_circle(count, links, allocate(network, requests).flows)
+  }
+
+  // If routing stops leaving any here, these networks no longer try what they're meant to.
+  expect with_circles > 0
+}
+
 // Returns what each link carries, in a form that doesn't depend on how they're listed.
 fn loads_on(links: [Link], flows: [Int]) -> List<(Int, Int, Int, Int)> {
   positions(links.size)
@@ -181,26 +190,67 @@ test "how the links are listed makes no difference to the deliveries or the rout
   }
 }
 
-// The model's amounts are small, so this tries the rounding on large ones.
-test "where no canal limits them, shares of any size go by the largest remainder" (seed: u64) {
-  var rng = random.new(seed)
-  count = rng.between(2, 40)
-  most = min(1 << rng.between(1, 62), unlimited / count)
-  requests = List.filled_by(count, at => ask(at, rng.between(1, most)))
-  wanted = requests.sum(request => request.amount)
-  inflow = rng.between(0, wanted)
+// ---- Bottlenecks ----
 
-  var links = List<Link>(), inflows = List.filled(count, 0)
-  for to in 1..count { links.push(two_way(rng.below(to), to, unlimited)) }
-  inflows[rng.below(count)] = inflow
-
-  exact = requests.map(request => i128(request.amount) * inflow)
-  var expected = exact.map(share => Int(share / wanted))
-  queue = positions(count).sorted_by(at => -Int(exact[at] % wanted))
-  for at in queue[..inflow - expected.sum()] { expected[at] += 1 }
-
-  expect allocate(network_of(inflows, links), requests).deliveries == expected
+fn held_back(inflows: [Int], reserves: [Int]) -> Bottleneck {
+  Bottleneck { cause: :held_in_reserve, links: [], inflows, reserves }
 }
+
+test "a shortfall of one unit is listed, with its bottleneck" {
+  plan = allocate(network_of([9, 0], [one_way(0, 1, 4)]), [ask(0, 2), ask(1, 5)])
+  expect plan.shortfalls == [Shortfall { request: 1, missing: 1, bottleneck: 0 }]
+  expect plan.bottlenecks == [Bottleneck { cause: :full_links, links: [0], inflows: [] }]
+}
+
+test "a loop carries nothing, a request for 0 isn't short, and parallel links are both named" {
+  links = [pumped(one_way(0, 0, 5)), one_way(0, 1, 4), one_way(0, 1, 3)]
+  plan = allocate(network_of([10, 0], links), [ask(1, 0, 1), ask(1, 20, 2)])
+  expect plan.deliveries == [0, 7] and plan.flows == [0, 4, 3]
+  expect plan.shortfalls == [Shortfall { request: 1, missing: 13, bottleneck: 0 }]
+  expect plan.bottlenecks == [Bottleneck { cause: :full_links, links: [1, 2], inflows: [] }]
+}
+
+test "a closed link is named even with no source behind it, and an open one isn't" {
+  (capacity, limit) = each(
+    (0, Bottleneck { cause: :full_links, links: [0], inflows: [] }),
+    (1, Bottleneck { cause: :no_source, links: [], inflows: [] }),
+  )
+  plan = allocate(network_of([0, 0], [one_way(0, 1, capacity)]), [ask(1, 5, 0)])
+  expect plan.deliveries == [0] and plan.bottlenecks == [limit]
+}
+
+test "a dry junction names every source upstream, when some of its links lead from the same one" {
+  // Junction 4 can be fed by way of 1, 2 and 3, and any one of those has a source of its own.
+  odd = each(1..=3)
+  var links = [1, 2, 3].map(from => one_way(from, 4, 9))
+  for to in 1..=3 {
+    links.push(one_way(if to == odd { 5 } else { 0 }, to, 9))
+  }
+
+  plan = allocate(network_of([3, 0, 0, 0, 0, 3], links), [ask(0, 3), ask(5, 3), ask(4, 1, 2)])
+  expect plan.bottlenecks == [Bottleneck { cause: :low_inflow, links: [], inflows: [0, 5] }]
+}
+
+test "every shortfall is listed, with the bottleneck that a plain search finds" (seed: u64) {
+  for case in case_of_each_kind(seed) {
+    plan = allocate(case.network, case.requests)
+    var shortfalls = List<Shortfall>(), limits = List<Bottleneck>()
+    for at, request in case.requests {
+      missing = request.amount - plan.deliveries[at]
+      if missing == 0 { continue }
+
+      limit = model.bottleneck(case.network, plan, request.junction)
+      bottleneck = limits.find(limit) else limits.size
+      limits.push_unique(limit)
+      shortfalls.push(Shortfall { request: at, missing, bottleneck })
+    }
+
+    expect plan.shortfalls == shortfalls
+    expect plan.bottlenecks == limits
+  }
+}
+
+// ---- Orders ----
 
 test "a far river is drawn before a near lake, as far as the canals allow" {
   (capacity, intakes) = each((100, [80, 0, 0, 0]), (50, [50, 0, 30, 0]))
@@ -226,9 +276,17 @@ test "unlimited sources can be spared, whatever their orders are" {
   expect plan.intakes[0] == unlimited - 7 and plan.intakes[3] == 4
 }
 
-fn held_back(inflows: [Int], reserves: [Int]) -> Bottleneck {
-  Bottleneck { cause: :held_in_reserve, links: [], inflows, reserves }
+test "an order never changes a delivery" (seed: u64) {
+  var rng = random.new(seed)
+  for case in case_of_each_kind(seed) {
+    var ordered = copy case.network
+    add_orders(edit rng, edit ordered)
+    expect allocate(ordered, case.requests).deliveries
+      == allocate(case.network, case.requests).deliveries
+  }
 }
+
+// ---- Reserves, and the whole sequence of drawing ----
 
 test "a dike takes the plain water first, and then a reserve that the farms never get" {
   used_up = Bottleneck { cause: :low_inflow, links: [], inflows: [0] }
@@ -252,6 +310,24 @@ test "a reserve isn't spent on a dike to free river water for a farm" {
   expect plan.deliveries == [50, farm]
   expect plan.intakes == [60, lake, 0] and plan.reserve_intakes == [0, lake, 0]
   expect plan.bottlenecks == [held_back([0], [1])]
+}
+
+test "a reserve whose rank is left at 0 is closed to rank 1, and open to rank 0" {
+  lake = Network { junctions: [Junction { inflow: 100, reserve: 100 }], links: [] }
+  closed = allocate(lake, [ask(0, 30, 1)])
+  expect closed.deliveries == [0] and closed.bottlenecks == [held_back([], [0])]
+
+  open = allocate(lake, [ask(0, 30, 0)])
+  expect open.deliveries == [30] and open.reserve_intakes == [30]
+}
+
+test "a full pump limits a dike, and the reserve that's left behind it is still closed to a farm" {
+  network = with_reserve(network_of([0, 50], [pumped(two_way(0, 1, 25))]), 1, 40, 1)
+  plan = allocate(network, [ask(0, 30, 1), ask(1, 20, 2)])
+  expect plan.deliveries == [25, 0] and plan.flows == [-25]
+  expect plan.intakes == [0, 25] and plan.reserve_intakes == [0, 15]
+  expect plan.shortfalls.map(shortfall => plan.bottlenecks[shortfall.bottleneck])
+    == [Bottleneck { cause: :full_links, links: [0], inflows: [] }, held_back([], [1])]
 }
 
 test "reserves are drawn from the largest reserve rank to the smallest, whatever their orders" {
@@ -301,16 +377,6 @@ test "a request gets what it would with no closed reserves, and the open ones as
   }
 }
 
-test "an order never changes a delivery" (seed: u64) {
-  var rng = random.new(seed)
-  for case in case_of_each_kind(seed) {
-    var ordered = copy case.network
-    add_orders(edit rng, edit ordered)
-    expect allocate(ordered, case.requests).deliveries
-      == allocate(case.network, case.requests).deliveries
-  }
-}
-
 test "each step and the earlier ones give all that the plain model says they can" (seed: u64) {
   var rng = random.new(seed)
   for _ in 0..20 {
@@ -330,6 +396,8 @@ test "each step and the earlier ones give all that the plain model says they can
   }
 }
 
+// ---- Pumps ----
+
 // Returns a network with a pump straight to junction 2, and a canal that gets there by way of 1.
 fn polder(pump: Int, last_canal: Int) -> Network {
   links = [pumped(one_way(0, 2, pump)), one_way(0, 1, 100), one_way(1, 2, last_canal)]
@@ -346,6 +414,13 @@ test "a pump runs at full capacity for any rank, and its bottleneck names it" {
   plan = allocate(polder(20, 50), [ask(2, 80, each(0, Int.max_value()))])
   expect plan.deliveries == [70] and plan.flows == [20, 50, 50]
   expect plan.bottlenecks == [Bottleneck { cause: :full_links, links: [0, 2], inflows: [] }]
+}
+
+test "of two links that differ only in a pump, the free one is filled, whichever is listed first" {
+  canal = one_way(0, 1, 50)
+  (links, flows) = each(([pumped(canal), canal], [20, 50]), ([canal, pumped(canal)], [50, 20]))
+  plan = allocate(network_of([100, 0], links), [ask(1, 70, 0)])
+  expect plan.deliveries == [70] and plan.flows == flows
 }
 
 test "water that passes two pumps counts twice" {
@@ -428,63 +503,4 @@ test "marking links changes no delivery, and nothing that's drawn at any step" (
     expect after.deliveries == before.deliveries
     expect model.step_totals(marked, after) == model.step_totals(case.network, before)
   }
-}
-
-test "a loop carries nothing, a request for 0 isn't short, and parallel links are both named" {
-  links = [pumped(one_way(0, 0, 5)), one_way(0, 1, 4), one_way(0, 1, 3)]
-  plan = allocate(network_of([10, 0], links), [ask(1, 0, 1), ask(1, 20, 2)])
-  expect plan.deliveries == [0, 7] and plan.flows == [0, 4, 3]
-  expect plan.shortfalls == [Shortfall { request: 1, missing: 13, bottleneck: 0 }]
-  expect plan.bottlenecks == [Bottleneck { cause: :full_links, links: [1, 2], inflows: [] }]
-}
-
-test "of two links that differ only in a pump, the free one is filled, whichever is listed first" {
-  canal = one_way(0, 1, 50)
-  (links, flows) = each(([pumped(canal), canal], [20, 50]), ([canal, pumped(canal)], [50, 20]))
-  plan = allocate(network_of([100, 0], links), [ask(1, 70, 0)])
-  expect plan.deliveries == [70] and plan.flows == flows
-}
-
-test "a closed link is named even with no source behind it, and an open one isn't" {
-  (capacity, limit) = each(
-    (0, Bottleneck { cause: :full_links, links: [0], inflows: [] }),
-    (1, Bottleneck { cause: :no_source, links: [], inflows: [] }),
-  )
-  plan = allocate(network_of([0, 0], [one_way(0, 1, capacity)]), [ask(1, 5, 0)])
-  expect plan.deliveries == [0] and plan.bottlenecks == [limit]
-}
-
-test "a reserve whose rank is left at 0 is closed to rank 1, and open to rank 0" {
-  lake = Network { junctions: [Junction { inflow: 100, reserve: 100 }], links: [] }
-  closed = allocate(lake, [ask(0, 30, 1)])
-  expect closed.deliveries == [0] and closed.bottlenecks == [held_back([], [0])]
-
-  open = allocate(lake, [ask(0, 30, 0)])
-  expect open.deliveries == [30] and open.reserve_intakes == [30]
-}
-
-test "one more unit of inflow can cost a request a unit" {
-  (inflow, deliveries) = each((10, [4, 4, 2]), (11, [5, 5, 1]))
-  requests = [ask(0, 6, 0), ask(0, 6, 0), ask(0, 2, 0)]
-  expect allocate(network_of([inflow], []), requests).deliveries == deliveries
-}
-
-test "a full pump limits a dike, and the reserve that's left behind it is still closed to a farm" {
-  network = with_reserve(network_of([0, 50], [pumped(two_way(0, 1, 25))]), 1, 40, 1)
-  plan = allocate(network, [ask(0, 30, 1), ask(1, 20, 2)])
-  expect plan.deliveries == [25, 0] and plan.flows == [-25]
-  expect plan.intakes == [0, 25] and plan.reserve_intakes == [0, 15]
-  expect plan.shortfalls.map(shortfall => plan.bottlenecks[shortfall.bottleneck])
-    == [Bottleneck { cause: :full_links, links: [0], inflows: [] }, held_back([], [1])]
-}
-
-// Returns the words that the input is refused with, if it is.
-fn refusal(network: Network, requests: [Request]) -> Text? {
-  _ = allocate(network, requests) catch problem { return describe(problem) }
-  none
-}
-
-test "in one link or request, a negative amount is reported before a junction that doesn't exist" {
-  expect refusal(network_of([0], [one_way(0, 9, -1)]), []) == "link 0 has a negative capacity"
-  expect refusal(network_of([0], []), [ask(9, -1, 0)]) == "request 0 is for a negative amount"
 }
