@@ -49,7 +49,7 @@ test "water that goes to a lower rank, or stays undrawn, is caught" {
 }
 
 // Returns whether it's fair to split 30 this way, between a request for 20 and one for 40 that's
-// behind a pump.
+// behind a link of this capacity.
 fn is_fair_split(near: Int, capacity: Int) -> Bool {
   network = network_of([30, 0], [one_way(0, 1, capacity)])
   far = 30 - near
@@ -61,7 +61,7 @@ test "a share that's a whole unit off is caught, unless the canals allow no bett
   expect not is_fair_split(each(9, 11), 50)
   expect not is_fair_split(15, 16)
 
-  // A full pump doesn't excuse giving too much to the request behind it.
+  // A full link doesn't excuse giving too much to the request behind it.
   expect not is_fair_split(9, 21)
 }
 
@@ -151,7 +151,7 @@ test "a bottleneck that leaves out a closed reserve is caught" {
 }
 
 // Returns whether it's fair to draw 10 this way from two sources, of which the far one is behind a
-// pump that carries up to 7. Each has an inflow of 8.
+// link that carries up to 7. Each has an inflow of 8.
 fn is_fair_draw(sources: Network, far: Int, reserve_intakes: [Int]) -> Bool {
   network = Network { ..sources, links: [one_way(1, 0, 7)] }
   is_fair(network, [ask(0, 10)], Plan { ..plan_of([10], [far], [10 - far, far]), reserve_intakes })

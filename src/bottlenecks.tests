@@ -33,7 +33,7 @@ test "a source that has run dry is named" {
   expect limit_at(1, network) == Bottleneck { cause: :low_inflow, links: [], inflows: [0, 2] }
 }
 
-test "a pump that's out of service is named, along with the inflow that remains" {
+test "a closed link is named, along with the inflow that remains" {
   expect limit_at(1, network_of([500, 5], [one_way(0, 1, 0)]))
     == Bottleneck { cause: :links_and_inflow, links: [0], inflows: [1] }
 }
@@ -47,7 +47,7 @@ test "of two full canals in a row, the nearer is named" {
   expect limit_at(2, network_of([500, 0, 0], [one_way(0, 1, 10), one_way(1, 2, 10)])).links == [1]
 }
 
-test "a closed pump isn't named for the dry junction that it would drain" {
+test "a closed link isn't named for the dry junction that it would drain" {
   network = network_of([10, 0], [one_way(0, 1, 50), one_way(1, 0, 0)])
   (shortfalls, limits) = explained(network, [ask(0, 10), ask(1, 5, 2)])
   expect limits[shortfalls[0].bottleneck].links.is_empty()

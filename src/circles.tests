@@ -7,7 +7,7 @@ fn without_circles(junction_count: Size, links: [Link], take flows: List<Int>) -
   flows
 }
 
-test "two pumps don't work against each other" {
+test "two links don't carry water in opposite directions" {
   expect without_circles(2, [one_way(0, 1, 9), one_way(1, 0, 9)], [7, 3]) == [4, 0]
 }
 

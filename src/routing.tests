@@ -3,7 +3,7 @@ import ./generators { random_links }
 import ./helpers { capacity_into, is_in, one_way, two_way, unlimited }
 import ./leftovers
 
-test "only the water that's lacking is moved" {
+test "water passes down a canal to each junction that lacks some" {
   expect route([one_way(0, 1, 9), one_way(1, 2, 9)], [8, -2, -3], 1) == :routed([5, 3])
 }
 

@@ -14,7 +14,7 @@ static const char *junction_names[] = {"river", "main canal", "peat polder", "sa
 enum { RIVER_INLET, POLDER_SLUICE, RIDGE_PUMP, LAKE_CANAL, LINKS };
 static const char *link_names[] = {"river inlet", "polder sluice", "ridge pump", "lake canal"};
 
-enum { DIKES, RESERVE, WATERWORKS, ORCHARDS, DAIRY, BULBS, REQUESTS };
+enum { DIKES, NATURE, WATERWORKS, ORCHARDS, DAIRY, BULBS, REQUESTS };
 static const char *request_names[] = {"peat dikes", "nature reserve", "waterworks",
                                       "orchards",   "dairy farms",    "bulb fields"};
 
@@ -33,7 +33,7 @@ static watershares_Link links[LINKS] = {
 
 static const watershares_Request requests[REQUESTS] = {
     [DIKES] = {.junction = PEAT_POLDER, .amount = 1800, .rank = 1},
-    [RESERVE] = {.junction = SANDY_RIDGE, .amount = 700, .rank = 1},
+    [NATURE] = {.junction = SANDY_RIDGE, .amount = 700, .rank = 1},
     [WATERWORKS] = {.junction = MAIN_CANAL, .amount = 1100, .rank = 2},
     [ORCHARDS] = {.junction = SANDY_RIDGE, .amount = 500, .rank = 3},
     [DAIRY] = {.junction = PEAT_POLDER, .amount = 2000, .rank = 4},

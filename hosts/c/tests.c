@@ -37,11 +37,11 @@ static void check_the_shortage_plan(watershares_PlanOrProblem result) {
   CHECK_LIST(result.ok.intakes, 100, 0, 0);
 
   CHECK(result.ok.shortfalls.size == 3 && result.ok.bottlenecks.size == 2);
-  watershares_Shortfall behind_pump = result.ok.shortfalls.data[1];
-  CHECK(behind_pump.request == 1 && behind_pump.missing == 15);
-  const watershares_Bottleneck *pump = &result.ok.bottlenecks.data[behind_pump.bottleneck];
-  CHECK(pump->cause == watershares_Cause_full_links && pump->inflows.size == 0);
-  CHECK_LIST(pump->links, 0);
+  watershares_Shortfall behind_link = result.ok.shortfalls.data[1];
+  CHECK(behind_link.request == 1 && behind_link.missing == 15);
+  const watershares_Bottleneck *limit = &result.ok.bottlenecks.data[behind_link.bottleneck];
+  CHECK(limit->cause == watershares_Cause_full_links && limit->inflows.size == 0);
+  CHECK_LIST(limit->links, 0);
 }
 
 static void test_a_shortage(void) {
