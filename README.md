@@ -72,7 +72,7 @@ trees of 10,000 junctions, many with orders and far-reaching links, all but 24 t
 the slowest took 3.5 s.
 
 List the links in any order. The library sorts them, so its search takes the same steps and finds
-the same plan. These times are for any listing (hosts/c/long_canals.c):
+the same plan. These times are for any listing (hosts/c/time_limits.c):
 
 | Network | 10,000 junctions | 100,000 |
 |-|-|-|
@@ -172,7 +172,7 @@ if (status != watershares_RETURNED) {
   their size does (test/growth_of_work.sh), and 300 with orders and reserves and 300 with pumps have a limit
   on it (test/total_work.sh). Another 1,800, with wells, far-reaching links or side links, and in any
   order, have limits on both work and memory (test/work_and_memory_per_item.sh). Networks of up to 100,000 junctions
-  have a time limit, many of them in three listings (hosts/c/long_canals.c), and two rows of wells
+  have a time limit, many of them in three listings (hosts/c/time_limits.c), and two rows of wells
   have a limit on their resident memory (hosts/c/wells.c).
 - That listing the links in another order changes no delivery, intake or flow, except between links
   that are exactly alike. This is tried on up to 60 junctions.

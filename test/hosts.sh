@@ -41,8 +41,8 @@ compile large
 dist/large 100000
 dist/large 10000 savings
 
-compile long_canals
-dist/long_canals
+compile time_limits
+dist/time_limits
 
 compile wells
 dist/wells 10000 0

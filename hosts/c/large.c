@@ -4,7 +4,7 @@
 // Usage: large JUNCTIONS [savings]
 //
 // With `savings`, there's more water, and each source has its own order and a reserve.
-#include "check.h"
+#include "builder.h"
 #include <time.h>
 
 typedef enum { CHAIN, TREE, GRID } Shape;
@@ -31,47 +31,37 @@ static const Scenario scenarios[] = {
     {"a wide grid with an intake everywhere", GRID, 1, FOUR_RANKS, 1000000},
 };
 
-static watershares_Link random_link(int64_t from, int64_t to, int64_t widest) {
-  watershares_Direction direction =
-      below(2) ? watershares_Direction_two_way : watershares_Direction_one_way;
-  return (watershares_Link){
-      .from = from, .to = to, .capacity = 1 + below(widest), .direction = direction};
+static void add_random_link(int64_t from, int64_t to, int64_t widest) {
+  if (below(2)) {
+    add_two_way_link(from, to, 1 + below(widest));
+  } else {
+    add_link(from, to, 1 + below(widest));
+  }
 }
 
-static size_t lay_links(const Scenario *scenario, int64_t count, watershares_Link *links) {
+static void lay_links(const Scenario *scenario, int64_t count) {
   int64_t width = 1;
   while (width * width < count) width++;
 
-  size_t size = 0;
   for (int64_t to = 1; to < count; to++) {
     if (scenario->shape != GRID || to % width != 0) {
-      int64_t from = scenario->shape == TREE ? below(to) : to - 1;
-      links[size++] = random_link(from, to, scenario->widest);
+      add_random_link(scenario->shape == TREE ? below(to) : to - 1, to, scenario->widest);
     }
 
-    if (scenario->shape == GRID && to >= width) {
-      links[size++] = random_link(to - width, to, scenario->widest);
-    }
+    if (scenario->shape == GRID && to >= width) add_random_link(to - width, to, scenario->widest);
   }
-
-  return size;
 }
 
 static void run(const Scenario *scenario, int64_t count, bool has_savings) {
-  watershares_Junction *junctions = calloc(count, sizeof *junctions);
-  watershares_Link *links = calloc(2 * count, sizeof *links);
-  watershares_Request *requests = calloc(count, sizeof *requests);
-  CHECK(junctions && links && requests);
-
   // The inflows come to about 60% of what's requested.
   int64_t spacing = scenario->inflow_every ? scenario->inflow_every : count;
   for (int64_t at = 0; at < count; at++) {
-    if (at % spacing == 0) junctions[at].inflow = spacing * (200 + below(200));
-    requests[at].junction = at;
-    requests[at].amount = 1 + below(1000);
-    requests[at].rank = scenario->ranking == UPSTREAM_FIRST ? at
-                        : scenario->ranking == FOUR_RANKS   ? below(4)
-                                                            : below(1000000000);
+    add_junction(at % spacing == 0 ? spacing * (200 + below(200)) : 0);
+    int64_t amount = 1 + below(1000);
+    int64_t rank = scenario->ranking == UPSTREAM_FIRST ? at
+                   : scenario->ranking == FOUR_RANKS   ? below(4)
+                                                       : below(1000000000);
+    add_request(at, amount, rank);
   }
 
   for (int64_t at = 0; has_savings && at < count; at += spacing) {
@@ -81,23 +71,14 @@ static void run(const Scenario *scenario, int64_t count, bool has_savings) {
     junctions[at].order = below(1000000000);
   }
 
-  watershares_Network network = {
-      .junctions = {.data = junctions, .size = count},
-      .links = {.data = links, .size = lay_links(scenario, count, links)},
-  };
+  lay_links(scenario, count);
 
   clock_t start = clock();
-  watershares_PlanOrProblem result =
-      watershares_allocate(&network, (watershares_RequestSlice){requests, count});
+  watershares_Plan plan = plan_network();
   double seconds = (double)(clock() - start) / CLOCKS_PER_SEC;
-  CHECK(result.kind == watershares_PlanOrProblem_ok);
-  CHECK(has_savings || result.ok.shortfalls.size > 0);
-  printf("%7.3f s %7zu bottlenecks  %s\n", seconds, result.ok.bottlenecks.size, scenario->name);
-
-  watershares_drop_Plan(&result.ok);
-  free(junctions);
-  free(links);
-  free(requests);
+  CHECK(has_savings || plan.shortfalls.size > 0);
+  printf("%7.3f s %7zu bottlenecks  %s\n", seconds, plan.bottlenecks.size, scenario->name);
+  watershares_drop_Plan(&plan);
 }
 
 int main(int argc, char **argv) {

@@ -4,7 +4,7 @@
 // Usage: wells WELLS INLETS
 //
 // Each well has that many narrow inlets from a river.
-#include "check.h"
+#include "builder.h"
 #include <sys/resource.h>
 
 static int64_t peak_bytes(void) {
@@ -19,39 +19,23 @@ static int64_t peak_bytes(void) {
 
 int main(int argc, char **argv) {
   CHECK(argc == 3);
-  int64_t wells = atoll(argv[1]), inlets = atoll(argv[2]), river = wells, link_count = 0;
-  watershares_Junction *junctions = calloc(wells + 1, sizeof *junctions);
-  watershares_Link *links = calloc(wells * (inlets + 1), sizeof *links);
-  watershares_Request *requests = calloc(wells, sizeof *requests);
-  CHECK(junctions && links && requests);
-
-  junctions[river].inflow = INT64_MAX;
-  for (int64_t at = 0; at < wells; at++) {
-    junctions[at].inflow = 5;
-    requests[at] = (watershares_Request){.junction = at, .amount = 20, .rank = 1};
-    for (int inlet = 0; inlet < inlets; inlet++) {
-      links[link_count++] = (watershares_Link){.from = river, .to = at, .capacity = 1};
-    }
+  int64_t wells = atoll(argv[1]), inlets = atoll(argv[2]);
+  for (int64_t at = 0; at < wells; at++) add_request(add_junction(5), 20, 1);
+  if (inlets > 0) {
+    int64_t river = add_junction(INT64_MAX);
+    for (int64_t at = 0; at < wells * inlets; at++) add_link(river, at / inlets, 1);
   }
 
-  for (int64_t at = 1; at < wells; at++) {
-    links[link_count++] = (watershares_Link){.from = at - 1, .to = at, .capacity = INT64_MAX};
-  }
+  for (int64_t at = 1; at < wells; at++) add_link(at - 1, at, INT64_MAX);
 
-  watershares_Network network = {.junctions = {.data = junctions, .size = wells + (inlets > 0)},
-                                 .links = {.data = links, .size = link_count}};
-  watershares_PlanOrProblem result =
-      watershares_allocate(&network, (watershares_RequestSlice){requests, wells});
-  CHECK(result.kind == watershares_PlanOrProblem_ok);
-
-  watershares_Plan *plan = &result.ok;
+  watershares_Plan plan = plan_network();
   int64_t list_bytes = 0;
-  CHECK((int64_t)plan->shortfalls.size == wells);
+  CHECK((int64_t)plan.shortfalls.size == wells);
   for (int64_t at = 0; at < wells; at++) {
     const watershares_Bottleneck *limit =
-        &plan->bottlenecks.data[plan->shortfalls.data[at].bottleneck];
+        &plan.bottlenecks.data[plan.shortfalls.data[at].bottleneck];
     int64_t inflows = limit->inflows.size, full = limit->links.size;
-    CHECK(plan->deliveries.data[at] == 5 + inlets);
+    CHECK(plan.deliveries.data[at] == 5 + inlets);
     CHECK(inflows == at + 1 && full == inlets * (at + 1) && limit->reserves.size == 0);
     for (int64_t place = 0; place < inflows; place++) CHECK(limit->inflows.data[place] == place);
     for (int64_t place = 0; place < full; place++) CHECK(limit->links.data[place] == place);
@@ -60,9 +44,5 @@ int main(int argc, char **argv) {
 
   printf("Lists of %.0f MB, and a peak of %.0f MB.\n", list_bytes / 1e6, peak_bytes() / 1e6);
   CHECK(10 * peak_bytes() < 13 * list_bytes);
-
-  watershares_drop_Plan(plan);
-  free(junctions);
-  free(links);
-  free(requests);
+  watershares_drop_Plan(&plan);
 }
