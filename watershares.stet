@@ -10,7 +10,7 @@ import ./src/plan {
 }
 import ./src/pumping { Prices }
 import ./src/savings
-import ./src/sharing
+import ./src/sharing { Division }
 
 // Serves each rank in turn with all the water that can reach it, and shares a rank's shortage in
 // proportion to its requests, as far as the links allow. It draws on the sources in their order,
@@ -29,7 +29,7 @@ export fn allocate(network: Network, requests: [Request]) -> Plan fails Problem 
   claim if succeeds { spares_reserves(network, requests, result) }
   claim if succeeds { pumps_least(network, requests, result) }
   claim if succeeds {
-    result.deliveries == divide(network.unmarked().sorted(), requests).deliveries
+    result.deliveries == share_with_savings(network.unmarked().sorted(), requests).deliveries
   }
 
   claim if succeeds {
@@ -66,53 +66,56 @@ export fn allocate(network: Network, requests: [Request]) -> Plan fails Problem 
 // Says what's wrong with the input, in English.
 export fn describe(problem: Problem) -> Text { "{problem}" }
 
+// Searches for the plan, and returns it with the prices that show that it pumps least.
 fn draw_up(network: Network, requests: [Request]) -> (Plan, Prices) {
-  claim result.0.deliveries == divide(network.unmarked().sorted(), requests).deliveries
+  claim result.0.deliveries == share_with_savings(network.unmarked().sorted(), requests).deliveries
 
-  // The search only sees sorted links, so it takes the same steps however they were listed.
-  order = network.link_order()
-  sorted = network.relisted(order)
+  // Water is routed over sorted links, so that takes the same steps however they were listed.
+  listing = network.sorted_listing()
+  sorted = network.relisted(listing)
+  var division = share_ignoring_pumps(network, sorted, requests)
+  prices = remove_waste(sorted, requests, edit division)
 
-  // Sharing never sees which links are pumped, so that can't change a delivery.
-  var division = if network.has_pumps() {
-    divide(network.unmarked().sorted(), requests)
-  } else {
-    divide(sorted, requests)
-  }
-
-  circles.remove(sorted.junctions.size, sorted.links, edit division.flows)
-  var intakes = intakes_for(sorted, requests, division), prices = Prices {}
-  if sorted.runs_a_pump(division.flows) {
-    prices = pumping.minimize(sorted, intakes, edit division.flows)
-    circles.remove(sorted.junctions.size, sorted.links, edit division.flows)
-    intakes = intakes_for(sorted, requests, division)
-  }
-
-  var flows = List.filled(order.size, 0)
-  for place, at in order { flows[at] = division.flows[place] }
-
-  reserve_intakes =
-    List.filled_by(intakes.size, at => max(intakes[at] - network.junctions[at].plain(), 0))
-  (shortfalls, limits) = bottlenecks.explain(network, requests, division.deliveries, flows, intakes)
-  plan = Plan {
-    deliveries: division.deliveries,
-    flows,
-    intakes,
-    shortfalls,
-    bottlenecks: limits,
-    reserve_intakes,
-  }
-
-  (plan, prices)
+  intakes = intakes_for(sorted, requests, division)
+  flows = in_callers_listing(division.flows, listing)
+  (plan_for(network, requests, division.deliveries, flows, intakes), prices)
 }
 
-fn divide(network: Network, requests: [Request]) -> sharing.Division {
+// Shares the water without seeing which links are pumped, so that those can't change a delivery.
+// The flows are for the links of `sorted`. They fit those because marks only decide between links
+// that are otherwise the same (see `sorted_listing`), so each place has the same link either way.
+fn share_ignoring_pumps(network: Network, sorted: Network, requests: [Request]) -> Division {
+  proved require sorted == network.sorted()
+  claim result == share_with_savings(network.unmarked().sorted(), requests)
+
+  // This only saves time and memory. With no marks to take off, a second sort would give `sorted`.
+  if not network.has_pumps() { return share_with_savings(sorted, requests) }
+
+  // The marks come off before the sort, so that the proof needn't know how that breaks ties.
+  share_with_savings(network.unmarked().sorted(), requests)
+}
+
+// Shares the water among the requests and the savings, which stand for orders and reserves, and
+// returns just the requests' deliveries.
+fn share_with_savings(network: Network, requests: [Request]) -> Division {
   var division = sharing.divide(network, savings.add_to(requests, network))
   division.deliveries.truncate(requests.size)
   division
 }
 
-fn intakes_for(network: Network, requests: [Request], division: sharing.Division) -> List<Int> {
+// Changes the flows so that none runs in a circle, and as little as possible is pumped. Returns the
+// prices that show that, which aren't needed if no pump runs.
+fn remove_waste(network: Network, requests: [Request], edit division: Division) -> Prices {
+  circles.remove(network.junctions.size, network.links, edit division.flows)
+  if not network.runs_a_pump(division.flows) { return Prices {} }
+
+  intakes = intakes_for(network, requests, division)
+  prices = pumping.minimize(network, intakes, edit division.flows)
+  circles.remove(network.junctions.size, network.links, edit division.flows)
+  prices
+}
+
+fn intakes_for(network: Network, requests: [Request], division: Division) -> List<Int> {
   var intakes = List.filled(network.junctions.size, 0)
   for at, request in requests { intakes[request.junction] += division.deliveries[at] }
   for at, link in network.links {
@@ -121,4 +124,27 @@ fn intakes_for(network: Network, requests: [Request], division: sharing.Division
   }
 
   intakes
+}
+
+// Undoes `Network.relisted` for a list of flows.
+fn in_callers_listing(flows: [Int], listing: [Int]) -> List<Int> {
+  var restored = List.filled(listing.size, 0)
+  for place, at in listing { restored[at] = flows[place] }
+  restored
+}
+
+// Completes a plan with what follows from its deliveries, flows and intakes.
+fn plan_for(
+  network: Network,
+  requests: [Request],
+  take deliveries: List<Int>,
+  take flows: List<Int>,
+  take intakes: List<Int>,
+) -> Plan {
+  claim result.deliveries == deliveries
+
+  reserve_intakes =
+    List.filled_by(intakes.size, at => max(intakes[at] - network.junctions[at].plain(), 0))
+  (shortfalls, limits) = bottlenecks.explain(network, requests, deliveries, flows, intakes)
+  Plan { deliveries, flows, intakes, shortfalls, bottlenecks: limits, reserve_intakes }
 }

@@ -91,21 +91,22 @@ pub fn Network.unmarked(self) -> Network {
   Network { ..self, links: @links.map(link => Link { ..link, is_pumped: false }) }
 }
 
-// Returns the links' positions, in an order that doesn't depend on how they're listed. Which are
-// pumped only decides between links that are otherwise the same.
-pub fn Network.link_order(self) -> List<Int> {
+// Returns the links' positions, sorted in a way that doesn't depend on how the caller listed them.
+// `is_pumped` has to be the last key. Flows are found for the sorted links without their marks, and
+// then used with them, so a mark may only decide between links that are otherwise the same.
+pub fn Network.sorted_listing(self) -> List<Int> {
   List.filled_by(@links.size, at => at).sorted_by(at => {
     link = @links[at]
     (link.from, link.to, link.capacity, link.direction is :two_way, link.is_pumped)
   })
 }
 
-// Returns the same network with its links in this order.
-pub fn Network.relisted(self, order: [Int]) -> Network {
-  Network { ..self, links: order.map(at => @links[at]) }
+// Returns the same network with its links in this listing, which has each one's position.
+pub fn Network.relisted(self, listing: [Int]) -> Network {
+  Network { ..self, links: listing.map(at => @links[at]) }
 }
 
-pub fn Network.sorted(self) -> Network { @relisted(@link_order()) }
+pub fn Network.sorted(self) -> Network { @relisted(@sorted_listing()) }
 
 pub fn Network.runs_a_pump(self, flows: [Int]) -> Bool {
   for at, link in @links {

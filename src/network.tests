@@ -1,3 +1,5 @@
+import random
+import ./generators { random_case, with_pumps }
 import ./helpers { ask, network_of, one_way, unlimited }
 
 test "zeros, the largest numbers and any rank are accepted" {
@@ -30,3 +32,12 @@ test "requests whose total doesn't fit in an Int are refused" {
 }
 
 expect "{Problem.link_to_nowhere(3)}" == "link 3 names a junction that doesn't exist"
+
+test "sorting puts the same link in each place, whether or not the pumps are marked" (seed: u64) {
+  var rng = random.new(seed)
+  for _ in 0..20 {
+    unmarked = random_case(edit rng)
+    network = with_pumps(edit rng, unmarked).network
+    expect network.sorted().unmarked() == network.unmarked().sorted()
+  }
+}
