@@ -1,8 +1,7 @@
 // Takes out water that only runs round in a circle. Routing can leave some, which breaks no limit,
 // but would have pumps working against each other for nothing.
 import graph
-import ./network { Link }
-import ./routing
+import ./network { Link, neighbors_of }
 import ./streams { Streams }
 
 // Lowers flows until no circle is left. What each junction gains or loses stays the same. Returns
@@ -10,7 +9,7 @@ import ./streams { Streams }
 pub fn remove(junction_count: Size, links: [Link], edit flows: [Int]) -> ignorable List<Int> {
   var walk = Walk {
     links,
-    neighbors: routing.neighbors_of(junction_count, links),
+    neighbors: neighbors_of(junction_count, links),
     marks: List.filled(junction_count, Mark.mouth),
     tried: List.filled(junction_count, 0),
     streams: Streams(junction_count),

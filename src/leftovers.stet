@@ -1,7 +1,6 @@
 // Sends back the spare water that routing brought to junctions that had no use for it.
 import ./circles
-import ./network { Link }
-import ./routing
+import ./network { Link, neighbors_of }
 
 // Lowers flows until no junction is left with more than it had to spare. `balances` is what routing
 // was given, and the flows have to bring each junction what it lacks, as they still do afterward.
@@ -14,7 +13,7 @@ pub fn send_back(links: [Link], balances: [i128], edit flows: [Int]) {
 
   if extras.all(extra => extra <= 0) { return }
 
-  neighbors = routing.neighbors_of(balances.size, links)
+  neighbors = neighbors_of(balances.size, links)
   for junction in circles.remove(balances.size, links, edit flows) {
     for place, neighbor in neighbors.successors(junction) {
       at = neighbors.out_edges(junction)[place]

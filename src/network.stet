@@ -116,6 +116,12 @@ pub fn Network.runs_a_pump(self, flows: [Int]) -> Bool {
   false
 }
 
+// Returns each junction's neighbors and the links to them, whichever way those run.
+pub fn neighbors_of(junction_count: Size, links: [Link]) -> graph.Network {
+  ends = links.map(link => (link.from, link.to))
+  graph.Network.undirected(junction_count, ends) else panic("over 2^30 junctions or links")
+}
+
 // Returns a graph with an edge from each junction to each neighbor that it could send more water,
 // whether by a link with room to spare, or by taking less from that neighbor. The edges are sorted,
 // so that no search of it depends on how the links are listed.

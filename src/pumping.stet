@@ -7,7 +7,7 @@
 // prices go up and it carries on. This is the primal-dual method for a flow of least cost, and it
 // takes about a round for each price. The graph package's min_cost_flow has only 32-bit capacities.
 import graph
-import ./network { Link, Network }
+import ./network { Link, Network, neighbors_of }
 import ./routing
 import ./sequence { Step, plain_step, reserve_step }
 
@@ -79,7 +79,7 @@ fn Market.add_source(edit self, junction: Int, step: Step, water: Int, drawn: In
 // Moves water until nobody lacks any, and returns the last prices. That's possible, since the pumps
 // could run as they did.
 fn Market.settle(edit self) -> List<Int> {
-  neighbors = routing.neighbors_of(@balances.size, @links)
+  neighbors = neighbors_of(@balances.size, @links)
   var prices = List.filled(@balances.size, 0)
   while @balances.any(balance => balance < 0) {
     @raise(edit prices, neighbors)

@@ -7,7 +7,7 @@
 // along the widest ways, in case the shortest are too narrow. The graph package's max_flow can't be
 // used, since its capacities have only 32 bits.
 import graph
-import ./network { Link }
+import ./network { Link, neighbors_of }
 
 pub type Outcome =
   // Every junction got what it lacked. Holds each link's flow, which is negative if it runs back.
@@ -50,12 +50,6 @@ pub fn resume(
 
   router.run()
   (take router.flows, take router.balances)
-}
-
-// Returns each junction's neighbors and the links to them, whichever way those run.
-pub fn neighbors_of(junction_count: Size, links: [Link]) -> graph.Network {
-  ends = links.map(link => (link.from, link.to))
-  graph.Network.undirected(junction_count, ends) else panic("over 2^30 junctions or links")
 }
 
 type Router {
