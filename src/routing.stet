@@ -20,14 +20,7 @@ pub type Outcome =
 // `balances` has what each junction can spare, or if negative, what it lacks. They and the flows
 // count parts of a unit, `parts` to the whole, so that fractions are exact.
 pub fn route(links: [Link], take balances: List<i128>, parts: Int) -> Outcome {
-  var router = Router {
-    links,
-    parts,
-    neighbors: neighbors_of(balances.size, links),
-    flows: List.filled(links.size, i128(0)),
-    balances,
-  }
-
+  var router = Router(links, balances, parts)
   router.run()
   if router.balances.all(balance => balance >= 0) { return :routed(take router.flows) }
   :blocked(router.search(:lack).distances.map(distance => distance != unreached))
@@ -40,14 +33,7 @@ pub fn resume(
   take flows: List<i128>,
   take balances: List<i128>,
 ) -> (List<i128>, List<i128>) {
-  var router = Router {
-    links,
-    parts: 1,
-    neighbors: neighbors_of(balances.size, links),
-    flows,
-    balances,
-  }
-
+  var router = Router(links, balances, 1, flows)
   router.run()
   (take router.flows, take router.balances)
 }
@@ -58,6 +44,18 @@ type Router {
   neighbors: graph.Network,
   flows: List<i128>,
   balances: List<i128>,
+}
+
+// Without flows to carry on from, the links start empty.
+fn Router.new(
+  links: [Link],
+  take balances: List<i128>,
+  parts: Int,
+  take flows: List<i128>? = none,
+) -> Router {
+  // Finding the neighbors takes memory for a moment, so the empty flows are made after that.
+  neighbors = neighbors_of(balances.size, links)
+  Router { links, parts, neighbors, flows: flows else List.filled(links.size, i128(0)), balances }
 }
 
 // What a round moves: each lack toward spare water, or spare water toward a lack.
@@ -94,18 +92,28 @@ fn Router.run(edit self) {
 
 // Moves the load for a while. Returns false if no spare water can reach a junction that lacks some.
 fn Router.take_shortest_ways(edit self, load: Load) -> Bool {
-  Search { order, distances: measured } = @search(load.opposite())
+  Search { order, distances } = @search(load.opposite())
   if not order.any(junction => @held(load, junction) > 0) { return false }
 
-  // Going from the farthest junction to the nearest lets loads merge on their way.
+  @sweep_nearer(load, order, distances)
+  @take_detours(load, order, distances)
+  true
+}
+
+// Passes each junction's load toward the goals, once. Going from the farthest junction to the
+// nearest lets loads merge on their way.
+fn Router.sweep_nearer(edit self, load: Load, order: [Int], distances: [Int]) {
   for junction in reverse order {
     if @held(load, junction) > 0 {
-      @pass_nearer(load, junction, measured, _ => {})
+      @pass_nearer(load, junction, distances, _ => {})
     }
   }
+}
 
-  // What's left met a full link or a spent goal, and looks for a way round it.
-  var distances = measured, queue = Deque<Int>()
+// What a sweep left behind met a full link or a spent goal. This looks for ways round those, until
+// the round's work is used up.
+fn Router.take_detours(edit self, load: Load, order: [Int], take distances: List<Int>) {
+  var queue = Deque<Int>()
   for junction in reverse order {
     if @held(load, junction) > 0 { queue.push_back(junction) }
   }
@@ -120,8 +128,6 @@ fn Router.take_shortest_ways(edit self, load: Load) -> Bool {
       queue.push_back(junction)
     }
   }
-
-  true
 }
 
 // Passes the junction's load to its nearer neighbors, and reports those that had none before.

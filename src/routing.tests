@@ -67,8 +67,7 @@ test "any rounds keep the limits and the water, and make progress while there's 
   (count, parts) = (rng.between(1, 12), rng.between(1, 3))
   links = random_links(edit rng, count, 30, 5)
   balances = List.filled_by(count, _ => i128(rng.between(-9, 9)))
-  flows = List.filled(links.size, i128(0))
-  var router = Router { links, parts, neighbors: neighbors_of(count, links), flows, balances }
+  var router = Router(links, balances, parts)
   for _ in 0..4 {
     lacking = router.balances.sum(balance => max(-balance, 0))
     has_a_way = router.search(:spare).order.any(junction => router.balances[junction] < 0)
@@ -96,14 +95,7 @@ test "any rounds keep the limits and the water, and make progress while there's 
 test "a sweep along the widest ways copes with many unlimited links in the most parts" {
   links = List.filled(5, two_way(0, 1, unlimited))
   most = i128(unlimited) * unlimited
-  var router = Router {
-    links,
-    parts: unlimited,
-    neighbors: neighbors_of(2, links),
-    flows: List.filled(5, i128(0)),
-    balances: [most, -most],
-  }
-
+  var router = Router(links, [most, -most], unlimited)
   router.take_widest_ways(each(Load.all))
   expect router.balances == [0, 0]
 }
