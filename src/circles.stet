@@ -4,9 +4,8 @@ import graph
 import ./network { Link, neighbors_of }
 import ./streams { Streams }
 
-// Lowers flows until no circle is left. What each junction gains or loses stays the same. Returns
-// the junctions, each after all those that it sends water to.
-pub fn remove(junction_count: Size, links: [Link], edit flows: [Int]) -> ignorable List<Int> {
+// Lowers flows until no circle is left. What each junction gains or loses stays the same.
+pub fn remove(junction_count: Size, links: [Link], edit flows: [Int]) {
   var walk = Walk {
     links,
     neighbors: neighbors_of(junction_count, links),
@@ -18,8 +17,6 @@ pub fn remove(junction_count: Size, links: [Link], edit flows: [Int]) -> ignorab
   for start in 0..junction_count {
     while walk.marks[start] is not :clear { walk.step(walk.streams.mouth_of(start), edit flows) }
   }
-
-  take walk.cleared
 }
 
 // A junction is clear once we know that no water from it runs into a circle. Until then, it's
@@ -36,7 +33,6 @@ type Walk {
   tried: List<Int>,
   // These keep the flow of each link that's being followed, until it's cut.
   streams: Streams,
-  cleared: List<Int> = [],
 }
 
 // Follows the water on from the mouth of a stream, or clears it if there's none to follow.
@@ -57,7 +53,6 @@ fn Walk.step(edit self, mouth: Int, edit flows: [Int]) {
   }
 
   @marks[mouth] = :clear
-  @cleared.push(mouth)
   for neighbor in copy @neighbors.successors(mouth) {
     if @marks[neighbor] is :joined and @next(neighbor) == mouth { @cut(neighbor, edit flows) }
   }
