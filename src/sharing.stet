@@ -23,12 +23,12 @@ pub fn divide(network: Network, requests: [Request]) -> Division {
     level = basin.level()
     match routing.route(basin.links, basin.balances_at(level), level.parts()) {
       :blocked(is_short) => {
-        for side in basin.split(is_short, edit division.flows) {
+        for side in basin.split(is_short, edit division.flows).both() {
           // Each split might part just one rank from the rest, so a lopsided one is followed by one
           // that halves the ranks.
           is_lopsided = 4 * side.wants.size > 3 * basin.wants.size
           if is_lopsided and side.middle_rank() is some(rank) {
-            pending.extend(side.split_before(rank, edit division))
+            pending.extend(side.split_before(rank, edit division).both())
           } else {
             pending.push(side)
           }
@@ -131,31 +131,41 @@ fn Basin.balances_at(self, level: Level) -> List<i128> {
   balances
 }
 
+// The two parts of a basin: the junctions that can get their shares, and those that are short of
+// them even with every link in full.
+type Sides { served: Basin = Basin {}, short: Basin = Basin {} }
+
+fn Sides.side(self, is_short: Bool) -> edit Basin {
+  if is_short { @short } else { @served }
+}
+
+fn Sides.both(take self) -> [Basin; 2] { [take @served, take @short] }
+
 // Parts the short junctions from the rest, and records that the links into them are full.
-fn Basin.split(self, is_short: [Bool], edit flows: [Int]) -> [Basin; 2] {
-  var sides = [Basin {}, Basin {}], new_numbers = List<Int>()
-  side_of = is_short.map(short => Int(short))
+fn Basin.split(self, is_short: [Bool], edit flows: [Int]) -> Sides {
+  var sides = Sides {}, new_numbers = List<Int>()
   for junction, supply in @supplies {
-    edit supplies = sides[side_of[junction]].supplies
+    edit supplies = sides.side(is_short[junction]).supplies
     new_numbers.push(supplies.size)
     supplies.push(supply)
   }
 
   for want in @wants {
-    sides[side_of[want.junction]].wants.push(Want { ..want, junction: new_numbers[want.junction] })
+    edit side = sides.side(is_short[want.junction])
+    side.wants.push(Want { ..want, junction: new_numbers[want.junction] })
   }
 
   for at, link in @links {
     (from, to) = (new_numbers[link.from], new_numbers[link.to])
-    if side_of[link.from] == side_of[link.to] {
-      edit side = sides[side_of[link.from]]
+    if is_short[link.from] == is_short[link.to] {
+      edit side = sides.side(is_short[link.from])
       side.links.push(Link { ..link, from, to })
       side.link_ids.push(@link_ids[at])
     } else {
       flow = if is_short[link.to] { link.capacity } else { -link.back_capacity() }
       flows[@link_ids[at]] = flow
-      sides[side_of[link.from]].supplies[from] -= flow
-      sides[side_of[link.to]].supplies[to] += flow
+      sides.side(is_short[link.from]).supplies[from] -= flow
+      sides.side(is_short[link.to]).supplies[to] += flow
     }
   }
 
@@ -170,8 +180,8 @@ fn Basin.middle_rank(self) -> Int? {
 }
 
 // Parts the junctions where the ranks before this one can all be served from those where they
-// can't. The first side delivers to those ranks now, and the second has no water for any others.
-fn Basin.split_before(self, rank: Int, edit division: Division) -> [Basin; 2] {
+// can't. The served side delivers to those ranks now, and the short one has no water for others.
+fn Basin.split_before(self, rank: Int, edit division: Division) -> Sides {
   level: Level = :rationed(Ration { rank, share: 0, parts: 1 })
   is_short = match routing.route(@links, @balances_at(level), level.parts()) {
     :blocked(flags) => flags
@@ -179,14 +189,14 @@ fn Basin.split_before(self, rank: Int, edit division: Division) -> [Basin; 2] {
   }
 
   var sides = @split(is_short, edit division.flows)
-  edit served = sides[0]
+  edit served = sides.served
   for want in served.wants {
     division.deliveries[want.request] += level.whole_units(want)
     served.supplies[want.junction] -= level.whole_units(want)
   }
 
   served.wants.retain(want => want.rank >= rank)
-  sides[1].wants.retain(want => want.rank < rank)
+  sides.short.wants.retain(want => want.rank < rank)
   sides
 }
 

@@ -67,8 +67,8 @@ test "halving the ranks settles the higher ones where it can, and drops the lowe
   var division = Division { deliveries: [0, 0, 0, 0], flows: [0] }
   sides = basin.split_before(3, edit division)
   expect division == Division { deliveries: [5, 0, 0, 0], flows: [10] }
-  expect sides.map(side => side.supplies) == [[15], [10]]
-  expect sides.map(side => side.wants.map(want => want.request)) == [[3], [1]]
+  expect sides.served.supplies == [15] and sides.served.wants.map(want => want.request) == [3]
+  expect sides.short.supplies == [10] and sides.short.wants.map(want => want.request) == [1]
 }
 
 test "the largest amounts are shared exactly" {
