@@ -20,7 +20,7 @@ import ./plan {
   Plan, can_spare, conserves_water, delivers_the_same, drawn_at, drawn_closed_to,
   drawn_from_reserves, drawn_up_to, draws_in_sequence, draws_the_same, from_plain, from_reserve,
   gain, given_at, given_up_to, has_no_circle, holds_back, ignores_closed_reserves, is_reached,
-  is_stream, keeps_limits, look_the_same_to, names_every_limit, names_reached_limits, open_water,
+  runs_along, keeps_limits, look_the_same_to, names_every_limit, names_reached_limits, open_water,
   plain_water, pumped_in_all, pumps_least, raises_only_others, respects_ranks, served_down_to,
   shares_in_proportion, spares_reserves, takes_closed_water, takes_held_water, total_at,
 }
@@ -99,14 +99,14 @@ pub fn is_free_of_circles(network: Network, plan: Plan) -> Bool {
 // Numbers the junctions so that water runs from higher to lower, except within a circle. Nothing
 // relies on this being right, since `runs_downhill` checks it.
 fn heights_along_flows(network: Network, flows: [Int]) -> List<u32> {
-  var streams = List<(Int, Int)>()
+  var edges = List<(Int, Int)>()
   for at, link in network.links {
-    if flows[at] > 0 { streams.push((link.from, link.to)) }
-    if flows[at] < 0 { streams.push((link.to, link.from)) }
+    if flows[at] > 0 { edges.push((link.from, link.to)) }
+    if flows[at] < 0 { edges.push((link.to, link.from)) }
   }
 
-  water = graph.Graph.from_edges(network.junctions.size, streams)
-    else panic("over 2^30 junctions or links")
+  water =
+    graph.Graph.from_edges(network.junctions.size, edges) else panic("over 2^30 junctions or links")
   water.strongly_connected_components().labels
 }
 

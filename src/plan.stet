@@ -347,13 +347,13 @@ pub spec fn sends_water(network: Network, plan: Plan, from: Int, to: Int) -> Boo
 }
 
 // Water runs from each of these junctions to the next.
-pub spec fn is_stream(network: Network, plan: Plan, route: [Int]) -> Bool {
+pub spec fn runs_along(network: Network, plan: Plan, route: [Int]) -> Bool {
   every at in 1..route.size { sends_water(network, plan, route[at - 1], route[at]) }
 }
 
 // Water never comes back to a junction that it has left.
 pub spec fn has_no_circle(network: Network, plan: Plan) -> Bool {
   every route: List<Int> {
-    if route.size > 1 and is_stream(network, plan, route) { route[0] != route[route.size - 1] }
+    if route.size > 1 and runs_along(network, plan, route) { route[0] != route[route.size - 1] }
   }
 }

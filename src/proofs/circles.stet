@@ -11,12 +11,12 @@ spec fn are_sound_heights(network: Network, plan: Plan, heights: [u32]) -> Bool 
   }
 }
 
-proof fn stream_ends_lower(network: Network, plan: Plan, heights: [u32], route: [Int], at: Int) {
-  require are_sound_heights(network, plan, heights), is_stream(network, plan, route)
+proof fn route_ends_lower(network: Network, plan: Plan, heights: [u32], route: [Int], at: Int) {
+  require are_sound_heights(network, plan, heights), runs_along(network, plan, route)
   require 0 < at < route.size
   claim height_of(heights, route[at]) < height_of(heights, route[0])
 
-  if at > 1 { stream_ends_lower(network, plan, heights, route, at - 1) }
+  if at > 1 { route_ends_lower(network, plan, heights, route, at - 1) }
 }
 
 proof fn downhill_rules_out_circles(network: Network, plan: Plan, heights: [u32]) {
@@ -24,8 +24,8 @@ proof fn downhill_rules_out_circles(network: Network, plan: Plan, heights: [u32]
   claim has_no_circle(network, plan)
 
   prove every route: List<Int> {
-    if route.size > 1 and is_stream(network, plan, route) { route[0] != route[route.size - 1] }
+    if route.size > 1 and runs_along(network, plan, route) { route[0] != route[route.size - 1] }
   } by {
-    stream_ends_lower(network, plan, heights, route, route.size - 1)
+    route_ends_lower(network, plan, heights, route, route.size - 1)
   }
 }
