@@ -147,52 +147,59 @@ fn skip_idle_zones(edit zones: [Zone]) {
 // first come up.
 fn Survey.bottlenecks_at(self, junctions: [Int]) -> (List<Size>, List<Bottleneck>) {
   goals = junctions.map(at => @zones[@zone_of[at]].same_as else Int(@zone_of[at]))
+  var catalog = Catalog {}
+  entries = @tour(goals, edit catalog)
+  catalog.in_order_of_use(entries)
+}
+
+// Moves one catchment to each of these zones, in an order that keeps the moves short, and enters
+// their bottlenecks in the catalog. Returns each goal's entry.
+fn Survey.tour(self, goals: [Int], edit catalog: Catalog) -> List<Size> {
   var catchment = Catchment(graph.Graph.of(@zones, (edit ways, zone) => ways.add_all(zone.feeders)))
   places = catchment.tour()
 
-  var limits = Limits {
-    links: PositionSet(@links.size),
-    inflows: PositionSet(@zone_of.size),
-    reserves: PositionSet(@zone_of.size),
-    closed_one_ways: Watchlist(@zones.size, @links.size),
-  }
-
-  var found = Map<Bottleneck, Size>(), found_at = List.filled(@zones.size, 0)
-
-  // A bottleneck may be long, so it's only listed and looked up again if its limits have changed.
-  var latest: Size? = none
+  var limits = Limits.empty(self), entry_of = List.filled(@zones.size, 0)
   for goal in goals.sorted_by(zone => places[zone]) {
+    var has_changed = false
     for zone in catchment.move_to([goal]) {
-      if limits.update(self, catchment, zone) { latest = none }
+      if limits.update(self, catchment, zone) { has_changed = true }
     }
 
-    number = latest else number_of(limits.bottleneck(), edit found)
-    found_at[goal] = number
-    latest = number
+    entry_of[goal] = catalog.entry_for(limits, has_changed)
   }
 
-  in_order_of_use(goals.map(goal => found_at[goal]), take found)
+  goals.map(goal => entry_of[goal])
 }
 
-// Returns the bottleneck's number, and adds it if it's new. `get_or_insert` would keep a copy, and
-// the original would leave a gap in the caller's memory that's too small for any longer list.
-fn number_of(take bottleneck: Bottleneck, edit found: Map<Bottleneck, Size>) -> Size {
-  if found.get(bottleneck) is some(number) { return number }
-  found.put(bottleneck, found.size)
-  found.size - 1
+// The bottlenecks that a tour has met, once each. A bottleneck's entry counts them in the order of
+// the tour, and its number, which the caller sees, in the order of the shortfalls.
+type Catalog { entries: Map<Bottleneck, Size> = Map(), latest_entry: Size? = none }
+
+// A bottleneck may be long, so it's only listed and looked up again if its limits have changed
+// since the last call.
+fn Catalog.entry_for(edit self, limits: Limits, has_changed: Bool) -> Size {
+  if not has_changed and @latest_entry is some(latest) { return latest }
+  entry = @find_or_add(limits.bottleneck())
+  @latest_entry = entry
+  entry
 }
 
-// Numbers the bottlenecks afresh, so that their order doesn't depend on the tour. Their lists can
-// take gigabytes, so they're moved and never copied.
-fn in_order_of_use(
-  used: [Size],
-  take found: Map<Bottleneck, Size>,
-) -> (List<Size>, List<Bottleneck>) {
-  var new_numbers = Map<Size, Size>()
-  numbers = used.map(number => new_numbers.get_or_insert(number, new_numbers.size))
-  var entries = found.into_list(), bottlenecks = List<Bottleneck>()
-  entries.sort_by_int(((_, number)) => new_numbers[number])
-  for (bottleneck, _) in take entries { bottlenecks.push(bottleneck) }
+// `get_or_insert` would keep a copy, and the original would leave a gap in the caller's memory
+// that's too small for any longer list.
+fn Catalog.find_or_add(edit self, take bottleneck: Bottleneck) -> Size {
+  if @entries.get(bottleneck) is some(entry) { return entry }
+  @entries.put(bottleneck, @entries.size)
+  @entries.size - 1
+}
+
+// Returns a number for each of these entries, and the bottlenecks by their numbers, which don't
+// depend on the tour. Their lists can take gigabytes, so they're moved and never copied.
+fn Catalog.in_order_of_use(take self, used: [Size]) -> (List<Size>, List<Bottleneck>) {
+  var number_of = Map<Size, Size>()
+  numbers = used.map(entry => number_of.get_or_insert(entry, number_of.size))
+  var found = (take @entries).into_list(), bottlenecks = List<Bottleneck>()
+  found.sort_by_int(((_, entry)) => number_of[entry])
+  for (bottleneck, _) in take found { bottlenecks.push(bottleneck) }
   (numbers, bottlenecks)
 }
 
@@ -202,6 +209,15 @@ type Limits {
   inflows: PositionSet,
   reserves: PositionSet,
   closed_one_ways: Watchlist,
+}
+
+fn Limits.empty(survey: Survey) -> Limits {
+  Limits {
+    links: PositionSet(survey.links.size),
+    inflows: PositionSet(survey.zone_of.size),
+    reserves: PositionSet(survey.zone_of.size),
+    closed_one_ways: Watchlist(survey.zones.size, survey.links.size),
+  }
 }
 
 // Allows for a zone that has joined or left the catchment. Returns whether that changed anything.
