@@ -1,4 +1,5 @@
-// Names what holds back each request that falls short.
+// Searches for what holds back each request that falls short. The limits that it finds aren't
+// proved, so src/audit/bottlenecks.stet checks them afterward, with zones of its own.
 //
 // A junction's catchment is all the junctions that could send it more water. Any extra water there
 // could reach it, and none from elsewhere can. So its bottleneck is the links into its catchment,
@@ -125,6 +126,8 @@ fn Survey.of(network: Network, flows: [Int], intakes: [Int]) -> Survey {
   Survey { links: network.links, has_water_left, zone_of, zones }
 }
 
+// The search only looks at full links, since no other can lead into a catchment, and a full link is
+// only empty if it's closed. The audit can't rely on that, so its `is_empty_one_way` is wider.
 fn is_closed_one_way(link: Link) -> Bool { link.direction is :one_way and link.capacity == 0 }
 
 // A zone with no sources and no full or closed links is idle, and adds no limit to those of its

@@ -1,5 +1,6 @@
-// The empty one-way links that need another look when the zone that they draw from joins or leaves
-// an area.
+// One-way links that carry nothing, and need another look when the zone that they draw from joins
+// or leaves a set of zones. The search for bottlenecks lists the closed ones that lead into its
+// catchment, and the audit lists all the empty ones that lead into its area.
 //
 // Such a link only matters while the zone that it leads to is inside. A river may have thousands,
 // so looking at them all each time would be slow.

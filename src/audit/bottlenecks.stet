@@ -1,4 +1,9 @@
-// Checks a finished plan's bottlenecks.
+// Checks a finished plan's bottlenecks, which src/bottlenecks.stet searched for.
+//
+// That search isn't proved, and this check is. It sees only the input and the plan, and works out
+// its own zones, so a slip in the search can't hide itself here. Keep the two apart, even where
+// they look alike. The search lists the limits of a catchment. This takes an area, which may be any
+// set of zones, and checks that a bottleneck names all that could supply it.
 part of audit
 
 pub fn are_limits_reached(network: Network, requests: [Request], plan: Plan) -> Bool {
@@ -44,7 +49,7 @@ pub fn are_limits_complete(network: Network, requests: [Request], plan: Plan) ->
   claim if result { names_every_limit(network, requests, plan) }
 
   zoning = Zoning.of(network, requests, plan)
-  var area = Area.empty(network, zoning), named = Limits.empty(network)
+  var area = Area.empty(network, zoning), named = Supplies.empty(network)
   groups = requests_by_bottleneck(plan)
 
   // The area follows the catchment, and nothing relies on that being right, since it's checked.
@@ -91,9 +96,10 @@ fn requests_by_bottleneck(plan: Plan) -> List<List<Size>> {
 
 // Many bottlenecks' areas can overlap, so they're made of whole zones, whose inner links are only
 // looked at once. The proof holds however the junctions are divided into zones.
-type Zoning { zone_of: List<u32>, zones: List<Zone> }
+type Zoning { zone_of: List<u32>, zones: List<AuditedZone> }
 
-type Zone {
+// What the check needs to know of a zone.
+type AuditedZone {
   // Its links with other zones, apart from the empty one-way links that lead out.
   borders: List<Int> = [],
   sources: List<Int> = [],
@@ -107,7 +113,7 @@ fn Zoning.of(network: Network, requests: [Request], plan: Plan) -> Zoning {
 
   components = network.open_ways(plan.flows).strongly_connected_components()
   zone_of = components.labels
-  var zones = List.filled(components.count, Zone {})
+  var zones = List.filled(components.count, AuditedZone {})
   for at, link in network.links {
     (from, to) = (zone_of[link.from], zone_of[link.to])
     if from == to { continue }
@@ -128,6 +134,9 @@ fn Zoning.of(network: Network, requests: [Request], plan: Plan) -> Zoning {
   Zoning { zone_of, zones }
 }
 
+// Such a link can't bring any water back to where it starts. The search only has to watch those
+// that are closed (`is_closed_one_way`), since no link with room leads into a true catchment. The
+// check can't assume that its area is one, so it also watches the empty links that have room.
 fn is_empty_one_way(link: Link, flow: Int) -> Bool { link.direction is :one_way and flow == 0 }
 
 // Returns a graph with an edge from each zone to each that could send water straight to it.
@@ -154,11 +163,12 @@ fn Zoning.bottlenecks_along(self, places: [Int], requests: [Request], plan: Plan
   List.filled_by(plan.bottlenecks.size, number => number).sorted_by(number => turns[number])
 }
 
-// Some links and sources, in sets that are reused for every bottleneck.
-type Limits { links: PositionSet, sources: PositionSet }
+// Links and sources that could supply an area, or that a bottleneck names. The sets are reused for
+// every bottleneck.
+type Supplies { links: PositionSet, sources: PositionSet }
 
-fn Limits.empty(network: Network) -> Limits {
-  Limits { links: PositionSet(network.links.size), sources: PositionSet(network.junctions.size) }
+fn Supplies.empty(network: Network) -> Supplies {
+  Supplies { links: PositionSet(network.links.size), sources: PositionSet(network.junctions.size) }
 }
 
 // Some zones, with all that the check needs to know of them.
@@ -166,7 +176,7 @@ type Area {
   has_zone: List<Bool>,
   // The links across its edge, apart from the empty one-way links that lead out, and the sources
   // inside.
-  limits: Limits,
+  supplies: Supplies,
   empty_one_ways: Watchlist,
   // The last rank and the number of each zone that gets water.
   last_ranks: SortedMap<(Int, Int), ()> = SortedMap(),
@@ -175,7 +185,7 @@ type Area {
 fn Area.empty(network: Network, zoning: Zoning) -> Area {
   Area {
     has_zone: List.filled(zoning.zones.size, false),
-    limits: Limits.empty(network),
+    supplies: Supplies.empty(network),
     empty_one_ways: Watchlist(zoning.zones.size, network.links.size),
   }
 }
@@ -208,7 +218,7 @@ fn Area.put(
     link = network.links[at]
     (has_from, has_to) = (@has(zoning, link.from), @has(zoning, link.to))
     is_empty = is_empty_one_way(link, plan.flows[at])
-    @limits.links.put(at, has_from != has_to and (has_to or not is_empty))
+    @supplies.links.put(at, has_from != has_to and (has_to or not is_empty))
     if has_to and is_empty { @empty_one_ways.add(zoning.zone_of[link.from], at) }
   }
 
@@ -217,7 +227,7 @@ fn Area.put(
       lists_source(network, zoning, self, other) or zone.sources[done..].has(other)
     }
 
-    @limits.sources.put(source, @has(zoning, source))
+    @supplies.sources.put(source, @has(zoning, source))
   }
 
   if zone.last_rank > Int.min_value() {
@@ -236,7 +246,7 @@ fn Area.accounts_for(
   zoning: Zoning,
   limit: Bottleneck,
   takers: [Size],
-  edit named: Limits,
+  edit named: Supplies,
 ) -> Bool {
   proved require is_valid_input(network, requests), is_reached(network, plan, limit)
   proved require keeps_limits(network, requests, plan), conserves_water(network, requests, plan)
@@ -248,8 +258,8 @@ fn Area.accounts_for(
 
   named.links.refill(limit.links)
   named.sources.refill(limit.inflows + limit.reserves)
-  if not @limits.sources.members.all(source => named.sources.has(source)) { return false }
-  for at in @limits.links.members {
+  if not @supplies.sources.members.all(source => named.sources.has(source)) { return false }
+  for at in @supplies.links.members {
     link = network.links[at]
     full = if @has(zoning, link.to) { link.capacity } else { -link.back_capacity() }
     if plan.flows[at] != full or not named.links.has(at) { return false }

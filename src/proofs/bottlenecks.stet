@@ -45,14 +45,14 @@ spec fn lists_link(network: Network, plan: Plan, zoning: Zoning, area: Area, at:
   flow = plan.flows.get(at) else 0
   (has_from, has_to) = (is_in_area(zoning, area, link.from), is_in_area(zoning, area, link.to))
   from = zone_at(zoning, link.from)
-  (area.limits.links.members.has(at) or not crosses(link, flow, has_from, has_to))
+  (area.supplies.links.members.has(at) or not crosses(link, flow, has_from, has_to))
     and (area.empty_one_ways.has(from, at)
       or not (has_to and is_empty_one_way(link, flow) and from != zone_at(zoning, link.to)))
 }
 
 spec fn lists_source(network: Network, zoning: Zoning, area: Area, at: Int) -> Bool {
   junction = network.junctions.get(at) else return true
-  area.limits.sources.members.has(at)
+  area.supplies.sources.members.has(at)
     or not (junction.counts_as_source() and is_in_area(zoning, area, at))
 }
 
