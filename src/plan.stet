@@ -1,4 +1,6 @@
-// What the caller gets back, and the rules that it keeps.
+// What the caller gets back, and the rules that it keeps. The rules are grouped by topic, and each
+// comes before its helpers. `allocate` claims them, and src/audit.stet checks them. A rival is any
+// other plan that a rule compares this one with.
 import ./bottlenecks { Bottleneck, Shortfall }
 import ./network { Junction, Link, Network, Request }
 import ./sequence { Step }
@@ -18,6 +20,8 @@ pub data Plan {
   reserve_intakes: List<Int>,
 }
 
+// ---- Terms that several topics use ----
+
 pub spec fn plain_water(junction: Junction) -> Int { max(junction.inflow - junction.reserve, 0) }
 
 pub spec fn is_closed(junction: Junction, rank: Int) -> Bool { rank > junction.reserve_rank }
@@ -33,6 +37,25 @@ pub spec fn from_reserve(plan: Plan, junction: Int) -> Int {
 pub spec fn from_plain(plan: Plan, junction: Int) -> Int {
   (plan.intakes.get(junction) else 0) - from_reserve(plan, junction)
 }
+
+// Returns how much more the request would get from the rival than from the plan.
+pub spec fn gain(plan: Plan, rival: Plan, request: Int) -> Int {
+  (rival.deliveries.get(request) else 0) - (plan.deliveries.get(request) else 0)
+}
+
+// The rival is a possible plan, with the same deliveries.
+pub spec fn delivers_the_same(
+  network: Network,
+  requests: [Request],
+  plan: Plan,
+  rival: Plan,
+) -> Bool {
+  keeps_limits(network, requests, rival)
+    and conserves_water(network, requests, rival)
+    and rival.deliveries == plan.deliveries
+}
+
+// ---- Limits, balance and circles ----
 
 // Nobody receives more than they requested, no link exceeds its capacity or runs backward unless
 // it's two-way, and no more is drawn than flows in, whether from plain water or from a reserve.
@@ -68,6 +91,44 @@ pub spec fn total_at(junction: Int, places: [Int], amounts: [Int]) -> Int {
     .sum(at => if places[at] == junction { amounts.get(at) else 0 } else { 0 })
 }
 
+// Water never comes back to a junction that it has left.
+pub spec fn has_no_circle(network: Network, plan: Plan) -> Bool {
+  every route: List<Int> {
+    if route.size > 1 and runs_along(network, plan, route) { route[0] != route[route.size - 1] }
+  }
+}
+
+// Water runs from each of these junctions to the next.
+pub spec fn runs_along(network: Network, plan: Plan, route: [Int]) -> Bool {
+  every at in 1..route.size { sends_water(network, plan, route[at - 1], route[at]) }
+}
+
+// Some link carries water from the one junction to the other.
+pub spec fn sends_water(network: Network, plan: Plan, from: Int, to: Int) -> Bool {
+  any at, link in network.links {
+    flow = plan.flows.get(at) else 0
+    (flow > 0 and link.from == from and link.to == to)
+      or (flow < 0 and link.to == from and link.from == to)
+  }
+}
+
+// ---- Ranks ----
+
+// Higher ranks come first. No other plan that keeps the limits and conserves water could bring the
+// ranks down to any one more water, even by leaving all the lower ranks dry, unless it drew that
+// much more from reserves closed to that one.
+//
+// `ignores_closed_reserves` covers all of this. It's stated by itself because it's the rule that
+// callers rely on most, and is easier to read.
+pub spec fn respects_ranks(network: Network, requests: [Request], plan: Plan) -> Bool {
+  every rival: Plan, rank: Int {
+    if keeps_limits(network, requests, rival) and conserves_water(network, requests, rival) {
+      served_down_to(rank, requests, rival) - drawn_closed_to(rank, network, rival)
+        <= served_down_to(rank, requests, plan) - drawn_closed_to(rank, network, plan)
+    }
+  }
+}
+
 // Returns all that's delivered to the requests of this rank and the higher ones.
 pub spec fn served_down_to(rank: Int, requests: [Request], plan: Plan) -> Int {
   range_list(0, requests.size)
@@ -80,14 +141,18 @@ pub spec fn drawn_closed_to(rank: Int, network: Network, plan: Plan) -> Int {
     .sum(at => if is_closed(network.junctions[at], rank) { from_reserve(plan, at) } else { 0 })
 }
 
-// No other plan that keeps the rules above could bring the ranks down to any one more water, even
-// by leaving all the lower ranks dry, unless it drew that much more from reserves closed to that
-// one.
-pub spec fn respects_ranks(network: Network, requests: [Request], plan: Plan) -> Bool {
-  every rival: Plan, rank: Int {
-    if keeps_limits(network, requests, rival) and conserves_water(network, requests, rival) {
-      served_down_to(rank, requests, rival) - drawn_closed_to(rank, network, rival)
-        <= served_down_to(rank, requests, plan) - drawn_closed_to(rank, network, plan)
+// This is `respects_ranks`, made stronger in two ways. The rival may be a plan for any network that
+// looks the same to the rank, however large its closed reserves are. And the limit holds for the
+// higher ranks alone, as well as for them and that rank together. That fixes what the rank gets in
+// all (see `closed_reserves_change_nothing` in proved.stet).
+pub spec fn ignores_closed_reserves(network: Network, requests: [Request], plan: Plan) -> Bool {
+  every other: Network, rival: Plan, rank: Int {
+    if look_the_same_to(rank, network, other)
+        and keeps_limits(other, requests, rival)
+        and conserves_water(other, requests, rival) {
+      extra = drawn_closed_to(rank, other, rival) - drawn_closed_to(rank, network, plan)
+      served_down_to(rank - 1, requests, rival) <= served_down_to(rank - 1, requests, plan) + extra
+        and served_down_to(rank, requests, rival) <= served_down_to(rank, requests, plan) + extra
     }
   }
 }
@@ -102,35 +167,12 @@ pub spec fn look_the_same_to(rank: Int, network: Network, other: Network) -> Boo
     }
 }
 
-// Leaving aside what's drawn from the reserves closed to a rank, the higher ranks get all that they
-// could, and so do they and that rank together. That's so however large those reserves are, which
-// fixes what the rank gets in all (see `closed_reserves_change_nothing`).
-pub spec fn ignores_closed_reserves(network: Network, requests: [Request], plan: Plan) -> Bool {
-  every other: Network, rival: Plan, rank: Int {
-    if look_the_same_to(rank, network, other)
-        and keeps_limits(other, requests, rival)
-        and conserves_water(other, requests, rival) {
-      extra = drawn_closed_to(rank, other, rival) - drawn_closed_to(rank, network, plan)
-      served_down_to(rank - 1, requests, rival) <= served_down_to(rank - 1, requests, plan) + extra
-        and served_down_to(rank, requests, rival) <= served_down_to(rank, requests, plan) + extra
-    }
-  }
-}
-
 // Returns all that's delivered to the requests of this rank.
 pub spec fn served_at(rank: Int, requests: [Request], plan: Plan) -> Int {
   served_down_to(rank, requests, plan) - served_down_to(rank - 1, requests, plan)
 }
 
-// The giver's rank is lower than the taker's. Or it's the same, and with one unit less, the giver
-// would still get as large a fraction of its request as the taker would with one more.
-pub spec fn can_spare(requests: [Request], plan: Plan, giver: Int, taker: Int) -> Bool {
-  own = requests.get(giver) else return false
-  other = requests.get(taker) else return false
-  if own.rank != other.rank { return own.rank > other.rank }
-  ((plan.deliveries.get(giver) else 0) - 1) * other.amount
-    >= ((plan.deliveries.get(taker) else 0) + 1) * own.amount
-}
+// ---- Shares within a rank ----
 
 // Any other plan that brings a request more has to take water from a higher rank, from a peer whose
 // share is no larger, to within a unit, or from a reserve that's closed to it.
@@ -147,6 +189,16 @@ pub spec fn shares_in_proportion(network: Network, requests: [Request], plan: Pl
   }
 }
 
+// The giver's rank is lower than the taker's. Or it's the same, and with one unit less, the giver
+// would still get as large a fraction of its request as the taker would with one more.
+pub spec fn can_spare(requests: [Request], plan: Plan, giver: Int, taker: Int) -> Bool {
+  own = requests.get(giver) else return false
+  other = requests.get(taker) else return false
+  if own.rank != other.rank { return own.rank > other.rank }
+  ((plan.deliveries.get(giver) else 0) - 1) * other.amount
+    >= ((plan.deliveries.get(taker) else 0) + 1) * own.amount
+}
+
 // The rival draws more than the plan from some reserve that's closed to this rank.
 pub spec fn takes_closed_water(network: Network, plan: Plan, rival: Plan, rank: Int) -> Bool {
   any at, junction in network.junctions {
@@ -154,9 +206,16 @@ pub spec fn takes_closed_water(network: Network, plan: Plan, rival: Plan, rank: 
   }
 }
 
-// Returns how much more the request would get from the rival than from the plan.
-pub spec fn gain(plan: Plan, rival: Plan, request: Int) -> Int {
-  (rival.deliveries.get(request) else 0) - (plan.deliveries.get(request) else 0)
+// ---- The sequence of drawing ----
+
+// No plan with the same deliveries draws more at any step and the earlier ones together. So it
+// can't draw more at one step without drawing less at an earlier one.
+pub spec fn draws_in_sequence(network: Network, requests: [Request], plan: Plan) -> Bool {
+  every rival: Plan, step: Step {
+    if delivers_the_same(network, requests, plan, rival) {
+      drawn_up_to(step, network, rival) <= drawn_up_to(step, network, plan)
+    }
+  }
 }
 
 // Returns all that's drawn at this step of the sequence and the earlier ones.
@@ -172,20 +231,6 @@ pub spec fn given_up_to(step: Step, junction: Junction, plan: Plan, at: Int) -> 
   from_plain(plan, at) + if is_due { from_reserve(plan, at) } else { 0 }
 }
 
-pub spec fn drawn_from_reserves(network: Network, plan: Plan) -> Int {
-  range_list(0, network.junctions.size).sum(at => from_reserve(plan, at))
-}
-
-// No plan with the same deliveries draws more at any step and the earlier ones together. So it
-// can't draw more at one step without drawing less at an earlier one.
-pub spec fn draws_in_sequence(network: Network, requests: [Request], plan: Plan) -> Bool {
-  every rival: Plan, step: Step {
-    if delivers_the_same(network, requests, plan, rival) {
-      drawn_up_to(step, network, rival) <= drawn_up_to(step, network, plan)
-    }
-  }
-}
-
 // No plan with the same deliveries draws less from the reserves in all.
 pub spec fn spares_reserves(network: Network, requests: [Request], plan: Plan) -> Bool {
   every rival: Plan {
@@ -195,10 +240,32 @@ pub spec fn spares_reserves(network: Network, requests: [Request], plan: Plan) -
   }
 }
 
+pub spec fn drawn_from_reserves(network: Network, plan: Plan) -> Int {
+  range_list(0, network.junctions.size).sum(at => from_reserve(plan, at))
+}
+
+// ---- Pumping ----
+
+// No plan with the same deliveries pumps less, if it draws the same total at each step. One that
+// doesn't is out of sequence (see `draws_in_sequence`).
+pub spec fn pumps_least(network: Network, requests: [Request], plan: Plan) -> Bool {
+  every rival: Plan {
+    if delivers_the_same(network, requests, plan, rival) and draws_the_same(network, plan, rival) {
+      pumped_in_all(network, rival) >= pumped_in_all(network, plan)
+    }
+  }
+}
+
 // Returns all that the pumped links carry, in either direction.
 pub spec fn pumped_in_all(network: Network, plan: Plan) -> Int {
   range_list(0, network.links.size)
     .sum(at => if network.links[at].is_pumped { (plan.flows.get(at) else 0).abs() } else { 0 })
+}
+
+pub spec fn draws_the_same(network: Network, plan: Plan, rival: Plan) -> Bool {
+  every step: Step {
+    drawn_at(step, network, rival) == drawn_at(step, network, plan)
+  }
 }
 
 // Returns all that's drawn at just this step of the sequence.
@@ -212,17 +279,8 @@ pub spec fn given_at(step: Step, junction: Junction, plan: Plan, at: Int) -> Int
   if junction.reserve_rank == rank { from_reserve(plan, at) } else { 0 }
 }
 
-// No plan with the same deliveries pumps less, if it draws the same total at each step. One that
-// doesn't is out of sequence (see `draws_in_sequence`).
-pub spec fn pumps_least(network: Network, requests: [Request], plan: Plan) -> Bool {
-  every rival: Plan {
-    if delivers_the_same(network, requests, plan, rival) and draws_the_same(network, plan, rival) {
-      pumped_in_all(network, rival) >= pumped_in_all(network, plan)
-    }
-  }
-}
-
-// The networks are the same, except in which of their links are pumped.
+// The networks are the same, except in which of their links are pumped. That changes no delivery
+// (see `pumps_change_no_delivery` in proved.stet).
 pub spec fn differ_only_in_pumps(network: Network, other: Network) -> Bool {
   other.junctions == network.junctions
     and other.links.size == network.links.size
@@ -231,22 +289,7 @@ pub spec fn differ_only_in_pumps(network: Network, other: Network) -> Bool {
     }
 }
 
-pub spec fn draws_the_same(network: Network, plan: Plan, rival: Plan) -> Bool {
-  every step: Step {
-    drawn_at(step, network, rival) == drawn_at(step, network, plan)
-  }
-}
-
-pub spec fn delivers_the_same(
-  network: Network,
-  requests: [Request],
-  plan: Plan,
-  rival: Plan,
-) -> Bool {
-  keeps_limits(network, requests, rival)
-    and conserves_water(network, requests, rival)
-    and rival.deliveries == plan.deliveries
-}
+// ---- Bottlenecks ----
 
 // Each shortfall has a bottleneck, whose links are all full and whose inflows are all used up. The
 // sources that hold water back do have some left, and only in a reserve that's closed to the
@@ -335,25 +378,4 @@ pub spec fn raises_only_others(network: Network, wider: Network, limit: Bottlene
       wider.junctions[at].inflow <= junction.inflow
         or ((junction.inflow > 0 or junction.is_source) and not limit.inflows.has(at))
     })
-}
-
-// Some link carries water from the one junction to the other.
-pub spec fn sends_water(network: Network, plan: Plan, from: Int, to: Int) -> Bool {
-  any at, link in network.links {
-    flow = plan.flows.get(at) else 0
-    (flow > 0 and link.from == from and link.to == to)
-      or (flow < 0 and link.to == from and link.from == to)
-  }
-}
-
-// Water runs from each of these junctions to the next.
-pub spec fn runs_along(network: Network, plan: Plan, route: [Int]) -> Bool {
-  every at in 1..route.size { sends_water(network, plan, route[at - 1], route[at]) }
-}
-
-// Water never comes back to a junction that it has left.
-pub spec fn has_no_circle(network: Network, plan: Plan) -> Bool {
-  every route: List<Int> {
-    if route.size > 1 and runs_along(network, plan, route) { route[0] != route[route.size - 1] }
-  }
 }
