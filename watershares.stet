@@ -44,7 +44,7 @@ export fn allocate(network: Network, requests: [Request]) -> Plan fails Problem 
   if not audit.is_within_limits(network, requests, plan) { panic("the plan breaks a limit") }
   if not audit.is_balanced(network, requests, plan) { panic("the plan gains or loses water") }
   if not audit.is_free_of_circles(network, plan) { panic("the plan runs water in a circle") }
-  if not audit.is_fair(network, requests, plan) {
+  if not audit.is_fair_and_in_sequence(network, requests, plan) {
     panic("the plan passes over a greater need, or draws water out of turn")
   }
 

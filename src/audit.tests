@@ -12,7 +12,7 @@ fn plan_of(deliveries: [Int], flows: [Int], intakes: [Int]) -> Plan {
 test "a good plan passes" {
   good = plan_of([6, 4, 0], [6, -4], [10, 0, 0])
   expect is_within_limits(polder, asked, good) and is_balanced(polder, asked, good)
-  expect is_fair(polder, asked, good)
+  expect is_fair_and_in_sequence(polder, asked, good)
 }
 
 test "a plan that breaks a limit is caught" {
@@ -45,7 +45,7 @@ test "water that goes to a lower rank, or stays undrawn, is caught" {
     plan_of([6, 3, 1], [6, -3], [10, 0, 0]),
     plan_of([6, 3, 0], [6, -3], [9, 0, 0]),
   )
-  expect not is_fair(polder, asked, bad)
+  expect not is_fair_and_in_sequence(polder, asked, bad)
 }
 
 // Returns whether it's fair to split 30 this way, between a request for 20 and one for 40 that's
@@ -53,7 +53,7 @@ test "water that goes to a lower rank, or stays undrawn, is caught" {
 fn is_fair_split(near: Int, capacity: Int) -> Bool {
   network = network_of([30, 0], [one_way(0, 1, capacity)])
   far = 30 - near
-  is_fair(network, [ask(0, 20), ask(1, 40)], plan_of([near, far], [far], [30, 0]))
+  is_fair_and_in_sequence(network, [ask(0, 20), ask(1, 40)], plan_of([near, far], [far], [30, 0]))
 }
 
 test "a share that's a whole unit off is caught, unless the canals allow no better" {
@@ -120,9 +120,9 @@ test "a plan that draws more plain water or reserve than there is, or less than 
 }
 
 test "water may only stay undrawn in a reserve that's closed to those who fall short" {
-  expect is_fair(lake, dike_and_farm, lake_plan(8, 0, 2))
-  expect not is_fair(lake, dike_and_farm, lake_plan(7, 0, 1))
-  expect not is_fair(lake, [ask(0, 2, 1), ask(0, 5, 2)], lake_plan(2, 3, 0))
+  expect is_fair_and_in_sequence(lake, dike_and_farm, lake_plan(8, 0, 2))
+  expect not is_fair_and_in_sequence(lake, dike_and_farm, lake_plan(7, 0, 1))
+  expect not is_fair_and_in_sequence(lake, [ask(0, 2, 1), ask(0, 5, 2)], lake_plan(2, 3, 0))
 }
 
 // Returns a plan for the lake that leaves the farm dry, with this bottleneck for it.
@@ -150,41 +150,42 @@ test "a bottleneck that leaves out a closed reserve is caught" {
   expect not are_limits_complete(lake, dike_and_farm, blaming_lake(8, [], []))
 }
 
-// Returns whether it's fair to draw 10 this way from two sources, of which the far one is behind a
+// Returns whether the audit lets 10 be drawn this way from two sources. The far one is behind a
 // link that carries up to 7. Each has an inflow of 8.
-fn is_fair_draw(sources: Network, far: Int, reserve_intakes: [Int]) -> Bool {
+fn is_drawn_in_turn(sources: Network, far: Int, reserve_intakes: [Int]) -> Bool {
   network = Network { ..sources, links: [one_way(1, 0, 7)] }
-  is_fair(network, [ask(0, 10)], Plan { ..plan_of([10], [far], [10 - far, far]), reserve_intakes })
+  plan = Plan { ..plan_of([10], [far], [10 - far, far]), reserve_intakes }
+  is_fair_and_in_sequence(network, [ask(0, 10)], plan)
 }
 
 const two_sources = network_of([8, 8], [])
 
 test "water that's drawn out of order is caught, unless the canals allow no better" {
-  expect is_fair_draw(two_sources, each(2..=7), [0, 0])
+  expect is_drawn_in_turn(two_sources, each(2..=7), [0, 0])
 
   far = each(2..=7)
-  expect is_fair_draw(with_orders(two_sources, [1, 2]), far, [0, 0]) == (far == 2)
-  expect is_fair_draw(with_orders(two_sources, [2, 1]), far, [0, 0]) == (far == 7)
+  expect is_drawn_in_turn(with_orders(two_sources, [1, 2]), far, [0, 0]) == (far == 2)
+  expect is_drawn_in_turn(with_orders(two_sources, [2, 1]), far, [0, 0]) == (far == 7)
 }
 
 test "a reserve that's drawn before plain water, or before a less guarded reserve, is caught" {
   far = each(2..=7)
   near_kept = with_reserve(with_orders(two_sources, [1, 2]), 0, 8, 1)
-  expect is_fair_draw(near_kept, far, [10 - far, 0]) == (far == 7)
-  expect is_fair_draw(with_reserve(near_kept, 1, 8, 2), far, [10 - far, far]) == (far == 7)
-  expect is_fair_draw(with_reserve(near_kept, 1, 8, 1), far, [10 - far, far]) == (far == 2)
-  expect not is_fair(lake, [ask(0, 5), ask(0, 0)], lake_plan(5, 0, 1))
+  expect is_drawn_in_turn(near_kept, far, [10 - far, 0]) == (far == 7)
+  expect is_drawn_in_turn(with_reserve(near_kept, 1, 8, 2), far, [10 - far, far]) == (far == 7)
+  expect is_drawn_in_turn(with_reserve(near_kept, 1, 8, 1), far, [10 - far, far]) == (far == 2)
+  expect not is_fair_and_in_sequence(lake, [ask(0, 5), ask(0, 0)], lake_plan(5, 0, 1))
 }
 
 test "a reserve that goes to a lower rank, or frees other water for it, is caught" {
-  expect not is_fair(lake, dike_and_farm, lake_plan(8, 2, 4))
+  expect not is_fair_and_in_sequence(lake, dike_and_farm, lake_plan(8, 2, 4))
 
   network =
     with_reserve(network_of([60, 100, 0], [one_way(0, 2, 99), one_way(1, 2, 99)]), 1, 100, 1)
   spent = each(0, 1, 40)
   drawn = plan_of([50, 10 + spent], [50 - spent, spent], [60, spent, 0])
   plan = Plan { ..drawn, reserve_intakes: [0, spent, 0] }
-  expect is_fair(network, [ask(2, 50, 1), ask(0, 50, 2)], plan) == (spent == 0)
+  expect is_fair_and_in_sequence(network, [ask(2, 50, 1), ask(0, 50, 2)], plan) == (spent == 0)
 }
 
 // Returns whether any prices from 0 to 2 show that the plan pumps least.
