@@ -104,8 +104,9 @@ fn share_with_savings(network: Network, requests: [Request]) -> Division {
 }
 
 // Changes the flows so that none runs in a circle, and as little as possible is pumped. Returns the
-// prices that show that, which aren't needed if no pump runs.
-fn remove_waste(network: Network, requests: [Request], edit division: Division) -> Prices {
+// prices that show that, which aren't needed if no pump runs. It's inline because a frame of its
+// own adds to the stack that the C header asks callers for.
+inline fn remove_waste(network: Network, requests: [Request], edit division: Division) -> Prices {
   circles.remove(network.junctions.size, network.links, edit division.flows)
   if not network.runs_a_pump(division.flows) { return Prices {} }
 
