@@ -24,8 +24,8 @@ import ./plan {
   Plan, can_spare, conserves_water, delivers_the_same, drawn_at, drawn_closed_to,
   drawn_from_reserves, drawn_up_to, draws_in_sequence, draws_the_same, from_plain, from_reserve,
   gain, given_at, given_up_to, has_no_circle, holds_back, ignores_closed_reserves, is_reached,
-  runs_along, keeps_limits, look_the_same_to, names_every_limit, names_reached_limits, open_water,
-  plain_water, pumped_in_all, pumps_least, raises_only_others, respects_ranks, served_down_to,
+  keeps_limits, look_the_same_to, names_every_limit, names_reached_limits, open_water, plain_water,
+  pumped_in_all, pumps_least, raises_only_others, respects_ranks, runs_along, served_down_to,
   shares_in_proportion, spares_reserves, takes_closed_water, takes_held_water, total_at,
 }
 import ./position_set { PositionSet }
