@@ -52,8 +52,8 @@ unit, so the six get 1, 0, 0, 1, 1, 0.
 
 ### Sources and pumps
 - A reserve larger than the inflow covers all of it, and a reserve doesn't make a junction a source.
-- The sequence of drawing is plain water by rising order, and then reserves by falling reserve rank
-  number and, within one of those, by rising order.
+- Reserves are drawn by falling reserve rank number and, within one of those, by rising order. Each
+  pair of a reserve rank and an order is a step.
 - A junction's intake includes what's drawn from its reserve.
 - What a plan pumps is the sum of what its pumped links carry, in either direction, so water that
   passes two counts twice. It's the whole network's sum that's least, and no rank has first call on
@@ -75,5 +75,3 @@ unit, so the six get 1, 0, 0, 1, 1, 0.
 - Parallel links, a link from a junction to itself, and a request for 0 are all accepted.
 - At one junction, a negative inflow is reported before a negative reserve. In one link or request,
   a negative amount is reported before a junction that doesn't exist.
-- Networks have up to 10,000 junctions, 500 pumped links and a handful of reserve ranks, and every
-  source may have its own order. Larger ones are accepted.
